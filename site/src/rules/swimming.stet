@@ -1,0 +1,82 @@
+// How a seahorse gets about: by short swims, each from one perch to another.
+import ./point { Point }
+import ./water { Flow, Water }
+
+// How far a seahorse can go in one swim through still water.
+pub type Reach = Int where 0 <= it <= 1000
+
+// The tank as the seahorses find it on one day.
+pub data Habitat { perches: List<Point>, feeders: List<Point> = [], water: Water = Water {} }
+
+// The water carries a swimmer sideways by `drift`, and it has to cover the rest by itself.
+pub fn can_cover(from: Point, to: Point, drift: Flow, reach: Reach) -> Bool {
+  // Nobody gains more than their reach, less the current that's against them.
+  claim if result and to.x > from.x and drift <= 0 { to.x - from.x <= reach - drift.abs() }
+  claim if result and to.x < from.x and drift >= 0 { from.x - to.x <= reach - drift }
+  claim if result { (to.y - from.y).abs() <= reach }
+  claim if drift == 0 { result == from.is_within(reach, to) }
+
+  across = to.x - from.x - drift
+  down = to.y - from.y
+  across * across + down * down <= reach * reach
+}
+
+pub fn Habitat.can_swim(self, from: Point, to: Point, reach: Reach) -> Bool {
+  can_cover(from, to, @water.drift(from, to), reach)
+}
+
+// Chooses the perch within reach that's nearest to `goal`, or none if no perch is an improvement.
+pub fn Habitat.next_perch(self, from: Point, goal: Point, reach: Reach) -> Point? {
+  claim if result is some(chosen) {
+    @perches.has(chosen)
+      and @can_swim(from, chosen, reach)
+      and chosen.squared_distance(goal) < from.squared_distance(goal)
+  }
+
+  claim every perch in @perches {
+    if @can_swim(from, perch, reach) {
+      (result else from).squared_distance(goal) <= perch.squared_distance(goal)
+    }
+  }
+
+  var best: Point? = none
+  for perch in @perches {
+    is_nearer = perch.squared_distance(goal) < (best else from).squared_distance(goal)
+    if is_nearer and @can_swim(from, perch, reach) { best = perch }
+  }
+
+  best
+}
+
+// Where a seahorse began, and then each perch that it swam to.
+pub type Route { pub readonly stops: List<Point> } where stops.size >= 1
+
+pub fn Route.new(start: Point) -> Route { Route { stops: [start] } }
+pub fn Route.start(self) -> Point { @stops[0] }
+pub fn Route.end(self) -> Point { @stops[@stops.size - 1] }
+pub fn Route.swims(self) -> Int { @stops.size - 1 }
+
+// Every swim ends at a perch, and is one that this reach allows in this water.
+pub spec fn Route.is_swimmable(self, habitat: Habitat, reach: Reach) -> Bool {
+  every i in 1..@stops.size {
+    habitat.perches.has(@stops[i]) and habitat.can_swim(@stops[i - 1], @stops[i], reach)
+  }
+}
+
+// Adds one swim toward `goal`, if there's a perch to swim to.
+pub fn Route.swim_toward(edit self, goal: Point, habitat: Habitat, reach: Reach) {
+  claim @start() == old @start()
+  claim if old @is_swimmable(habitat, reach) { @is_swimmable(habitat, reach) }
+
+  if habitat.next_perch(@end(), goal, reach) is some(perch) { @stops.push(perch) }
+}
+
+// Heads for a place that stays still, in at most `swims` swims.
+pub fn Habitat.travel(self, from: Point, goal: Point, reach: Reach, swims: Int) -> Route {
+  claim result.start() == from and result.is_swimmable(self, reach)
+
+  var route = Route(from)
+  for _ in 0..swims { route.swim_toward(goal, self, reach) }
+
+  route
+}

@@ -1,0 +1,124 @@
+// A couple's two clocks: her eggs, and his pouch. Both count hours from the latest dawn.
+
+pub const hours_a_day = 24
+
+// Ripe eggs last for two dawns, and she lets them go on the third.
+pub const hours_eggs_keep = 48
+
+pub type Hours = Int where 1 <= it <= 1000
+pub type Eggs = Int where 0 <= it <= 1000
+
+// How long she takes over a clutch, and he over a brood, when neither adjusts.
+pub data Pace { egg_hours: Hours, brood_hours: Hours }
+
+pub data Brood { eggs: Eggs, living: Eggs, due_in: Hours } where living <= eggs
+pub data Birth { young: Eggs, eggs: Eggs } where young <= eggs
+
+pub type Cycle {
+  pub readonly pace: Pace,
+  // This is zero or less while her eggs are ripe.
+  pub readonly ripe_in: Int,
+  pub readonly pouch: Brood?,
+  pub readonly eggs_received: Int,
+  pub readonly young_born: Int = 0,
+} where -hours_eggs_keep < ripe_in <= 1000
+  // The young who've been born, and those still to come, never outnumber the eggs received.
+  claim 0 <= @young_born and @young_born + (@pouch?.living else 0) <= @eggs_received
+
+// A season opens with her partway through a clutch, and him carrying the one before.
+pub fn Cycle.new(pace: Pace, ripe_in: Hours, due_in: Hours, eggs: Eggs) -> Cycle {
+  Cycle { pace, ripe_in, pouch: Brood { eggs, living: eggs, due_in }, eggs_received: eggs }
+}
+
+pub fn Cycle.is_ripe(self) -> Bool { @ripe_in <= 0 }
+pub fn Cycle.free_in(self) -> Int { @pouch?.due_in else 0 }
+
+// How many hours her eggs would wait for his pouch. It's negative if his pouch would do the
+// waiting.
+pub fn Cycle.lead(self) -> Int { @free_in() - max(@ripe_in, 0) }
+
+// What happened between one dawn and the next.
+pub data Night { birth: Birth?, were_eggs_dropped: Bool }
+
+// A day has gone by on both clocks, and neither has been hurried or held back.
+pub spec fn Cycle.is_a_day_after(self, before: Cycle) -> Bool {
+  ripe_in = before.ripe_in - hours_a_day
+  @free_in() == max(before.free_in() - hours_a_day, 0)
+    and @ripe_in == if ripe_in > -hours_eggs_keep { ripe_in } else { before.pace.egg_hours }
+}
+
+pub fn Cycle.pass_night(edit self) -> Night {
+  claim @is_a_day_after(old self)
+  claim @eggs_received == old @eggs_received
+  claim @young_born == old @young_born + (result.birth?.young else 0)
+  claim (result.birth is not none) == (old @pouch is not none and @pouch is none)
+  claim if result.birth is some(birth) { birth.eggs == (old @pouch)?.eggs }
+
+  were_eggs_dropped = @ripe_in - hours_a_day <= -hours_eggs_keep
+  @ripe_in = if were_eggs_dropped { @pace.egg_hours } else { @ripe_in - hours_a_day }
+  Night { birth: @carry_brood(), were_eggs_dropped }
+}
+
+fn Cycle.carry_brood(edit self) -> Birth? {
+  brood = try @pouch
+  if brood.due_in > hours_a_day {
+    @pouch = Brood { ..brood, due_in: brood.due_in - hours_a_day }
+    return none
+  }
+
+  @young_born += brood.living
+  @pouch = none
+  Birth { young: brood.living, eggs: brood.eggs }
+}
+
+// What came of a dance. In an adjustment, a positive number of hours is a delay.
+pub type Exchange = eggs_passed(eggs: Eggs) | adjusted(her_hours: Int, his_hours: Int)
+
+// She passes him her `clutch` if both are ready. Otherwise each moves by up to `max_hours`.
+pub fn Cycle.meet(edit self, clutch: Eggs, max_hours: Size) -> Exchange {
+  claim (result is :eggs_passed(_)) == (old @is_ripe() and old @pouch is none)
+  claim @young_born == old @young_born
+  claim match result {
+    :eggs_passed(eggs) =>
+      eggs == clutch and @pouch?.eggs == clutch and @eggs_received == old @eggs_received + clutch
+    :adjusted(hers, his) => @ripe_in == old @ripe_in + hers
+      and @free_in() == old @free_in() + his
+      and max(hers.abs(), his.abs()) <= max_hours
+      and @eggs_received == old @eggs_received
+  }
+
+  // A dance never costs him a brood, and never leaves the two further out of step.
+  claim if old @pouch is some(brood) { @pouch?.living == brood.living }
+  claim if result is :adjusted(_, _) { @lead().abs() <= old @lead().abs() }
+
+  // And it does bring them closer, unless they're within an hour already.
+  claim if max_hours > 0 and old @lead().abs() > 1 { @lead().abs() < old @lead().abs() }
+
+  if @is_ripe() and @pouch is none {
+    @eggs_received += clutch
+    @pouch = Brood { eggs: clutch, living: clutch, due_in: @pace.brood_hours }
+    @ripe_in = @pace.egg_hours
+    return :eggs_passed(clutch)
+  }
+
+  (hers, his) = @adjustment(max_hours)
+  @ripe_in += hers
+  if @pouch is some(brood) { @pouch = Brood { ..brood, due_in: brood.due_in + his } }
+  :adjusted(hers, his)
+}
+
+// They meet halfway. If one is ready already, the other hurries, but can't be done before tomorrow.
+fn Cycle.adjustment(self, max_hours: Size) -> (Int, Int) {
+  if @pouch is none { return (-min(max_hours, @ripe_in - 1), 0) }
+  if @is_ripe() { return (0, -min(max_hours, @free_in() - 1)) }
+  hours = (@lead() / 2).clamp(-max_hours, max_hours)
+  (hours, -hours)
+}
+
+// A brood loses a tenth of its young, rounded up, on each day that their father goes without.
+pub fn Cycle.neglect_brood(edit self) {
+  claim @ripe_in == old @ripe_in and @free_in() == old @free_in()
+
+  brood = @pouch else return
+  @pouch = Brood { ..brood, living: brood.living * 9 / 10 }
+}

@@ -1,0 +1,87 @@
+// A day in the life of a couple. This is where swimming, dancing and breeding come together.
+import ./breeding { Cycle, Eggs, Exchange, Night }
+import ./dance
+import ./seahorse { Outing, Seahorse }
+import ./swimming { Habitat, Reach, Route }
+
+pub const swims_at_dawn = 3
+
+// Partners who end the dawn this close have had a near miss.
+pub const near_miss_range = 250
+
+// He's heavy when the birth is this many hours away, or fewer.
+pub const heavy_hours = 72
+
+pub data Couple { her: Seahorse, him: Seahorse, cycle: Cycle, familiarity: Size = 0 }
+
+pub data Dance { familiarity: Size, exchange: Exchange }
+
+// All that happened to a couple in one day, and how it left them.
+pub data Day { night: Night, her: Outing, him: Outing, dance: Dance?, after: Couple }
+
+pub type Meeting = danced | near_miss | apart
+
+pub fn Day.meeting(self) -> Meeting {
+  if @dance is not none { return :danced }
+  if @her.dawn.end().is_within(near_miss_range, @him.dawn.end()) { :near_miss } else { :apart }
+}
+
+pub fn Day.gap_in_centimeters(self) -> Int { @her.dawn.end().centimeters_to(@him.dawn.end()) }
+
+pub fn Couple.is_he_heavy(self) -> Bool { 0 < @cycle.free_in() <= heavy_hours }
+
+// A well-fed female lays more.
+pub fn Couple.clutch(self) -> Eggs { 60 + 20 * @her.energy }
+
+pub fn Couple.live_day(self, habitat: Habitat) -> Day {
+  // They dance if, and only if, their own swimming has brought them to the same perch.
+  spec have_met = result.her.dawn.end() == result.him.dawn.end()
+  claim (result.dance is not none) == have_met
+  claim result.after.familiarity == @familiarity + if have_met { 1 } else { 0 }
+
+  // Without a meeting, nobody's timing is adjusted.
+  claim if not have_met { result.after.cycle.is_a_day_after(@cycle) }
+
+  // He receives eggs only at a meeting, and only if his last brood has been born by that dawn.
+  claim if result.after.cycle.eggs_received != @cycle.eggs_received {
+    have_met and (@cycle.pouch is none or result.night.birth is not none)
+  }
+
+  // Neither gets anywhere except by swims that are within its own reach.
+  claim result.her.leads(@her.perch, result.after.her.perch, habitat)
+  claim result.him.leads(@him.perch, result.after.him.perch, habitat)
+  claim result.her.reach <= @her.reach() and result.him.reach <= @him.reach()
+
+  var couple = self
+  night = couple.cycle.pass_night()
+  her_reach = @her.reach()
+  his_reach = @him.reach(is_heavy: couple.is_he_heavy())
+  (her_dawn, his_dawn) = @seek_each_other(habitat, her_reach, his_reach)
+  dance = if her_dawn.end() == his_dawn.end() { some(couple.dance_together()) } else { none }
+
+  her = couple.her.finish_day(her_dawn, habitat, her_reach)
+  him = couple.him.finish_day(his_dawn, habitat, his_reach)
+  if not him.has_eaten { couple.cycle.neglect_brood() }
+  Day { night, her, him, dance, after: couple }
+}
+
+// They take turns, so that they can't swim past each other.
+fn Couple.seek_each_other(self, habitat: Habitat, hers: Reach, his: Reach) -> (Route, Route) {
+  claim result.0.start() == @her.perch and result.0.is_swimmable(habitat, hers)
+  claim result.1.start() == @him.perch and result.1.is_swimmable(habitat, his)
+
+  var her_route = Route(@her.perch), his_route = Route(@him.perch)
+  for _ in 0..swims_at_dawn {
+    her_route.swim_toward(his_route.end(), habitat, hers)
+    his_route.swim_toward(her_route.end(), habitat, his)
+  }
+
+  (her_route, his_route)
+}
+
+// Each minute of dancing lets each partner move its timing by an hour.
+fn Couple.dance_together(edit self) -> Dance {
+  familiarity = @familiarity
+  @familiarity += 1
+  Dance { familiarity, exchange: @cycle.meet(@clutch(), dance.minutes(familiarity)) }
+}

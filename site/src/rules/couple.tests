@@ -1,0 +1,71 @@
+import ./breeding { Pace }
+import ./point { Point }
+import ./water { Water }
+
+fn at(x: Int, y: Int = 300) -> Point { Point { x, y } }
+
+// Each has a reach of 150 on the first day, and they live 600 apart.
+fn pair(ripe_in: Int = 120, due_in: Int = 200) -> Couple {
+  Couple {
+    her: Seahorse { name: "Her", hue: 0, home: at(200), stroke: 130, perch: at(200) },
+    him: Seahorse { name: "Him", hue: 0, home: at(800), stroke: 130, perch: at(800) },
+    cycle: Cycle(Pace { egg_hours: 168, brood_hours: 240 }, ripe_in, due_in, 60),
+  }
+}
+
+fn meadow(grass: [Int], feeders: List<Point> = [at(500, 250)]) -> Habitat {
+  Habitat { perches: [at(200), at(800)] + grass.map(x => at(x)), feeders }
+}
+
+const bridge = [350, 500, 650]
+
+test "a couple who meet dance, adjust, eat and go home" {
+  day = pair().live_day(meadow(bridge))
+  expect day.her.dawn.stops == [at(200), at(350), at(500)]
+  expect day.him.dawn.stops == [at(800), at(650), at(500)]
+  expect day.dance == Dance { familiarity: 0, exchange: :adjusted(2, -2) }
+  expect (day.after.cycle.ripe_in, day.after.cycle.free_in()) == (98, 174)
+  expect day.her.has_eaten and day.after.her.is_home() and day.after.her.energy == 3
+}
+
+test "a gap in the grass is a near miss, and a wide one keeps them apart" {
+  near = pair().live_day(meadow([350, 400, 650]))
+  expect near.meeting() == :near_miss and near.gap_in_centimeters() == 25
+  expect (near.after.cycle.ripe_in, near.after.cycle.free_in()) == (96, 176)
+  expect pair().live_day(meadow([350, 399, 650])).meeting() == :apart
+}
+
+test "a tide stops the one who swims against it, and the other makes up the distance" {
+  day = pair().live_day(Habitat { ..meadow(bridge), water: Water { tide: 10 } })
+  expect day.him.dawn.swims() == 0 and day.her.dawn.end() == at(650)
+  expect day.meeting() == :near_miss
+}
+
+test "he swims less far in his last three days" {
+  expect pair(due_in: 97).live_day(meadow(bridge)).him.reach == 150
+  expect pair(due_in: 96).live_day(meadow(bridge)).him.reach == 130
+  expect pair(due_in: 24).live_day(meadow(bridge)).him.reach == 150
+}
+
+test "he can give birth and take new eggs on the same morning, but only if they meet" {
+  ready = pair(ripe_in: 24, due_in: 24)
+  together = ready.live_day(meadow(bridge))
+  expect together.night.birth?.young == 60 and together.dance?.exchange == :eggs_passed(100)
+  expect ready.live_day(meadow([])).after.cycle.pouch is none
+}
+
+test "a day without food costs energy, and some of the brood" {
+  day = pair().live_day(meadow(bridge, feeders: []))
+  expect day.after.her.energy == 1 and day.after.him.energy == 1
+  expect day.after.cycle.pouch?.living == 54
+}
+
+test "a seahorse swims to food, and stops at the first perch that it reaches" {
+  day = pair().live_day(meadow(bridge, feeders: [at(260)]))
+  expect day.her.noon.stops == [at(500), at(350)] and day.her.has_eaten
+}
+
+test "one that can't get home sleeps where it is, and loses energy" {
+  day = pair().live_day(Habitat { ..meadow([370, 500, 630, 700]), water: Water { tide: 20 } })
+  expect day.her.has_eaten and day.after.her.perch == at(370) and day.after.her.energy == 1
+}

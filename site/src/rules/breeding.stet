@@ -115,7 +115,7 @@ fn Cycle.adjustment(self, max_hours: Size) -> (Int, Int) {
   (hours, -hours)
 }
 
-// A brood loses a tenth of its young, rounded up, on each day that their father goes without.
+// A brood loses a tenth of its young, rounded up, on each of their father's hard days.
 pub fn Cycle.neglect_brood(edit self) {
   claim @ripe_in == old @ripe_in and @free_in() == old @free_in()
 

@@ -61,7 +61,7 @@ pub fn Couple.live_day(self, habitat: Habitat) -> Day {
 
   her = couple.her.finish_day(her_dawn, habitat, her_reach)
   him = couple.him.finish_day(his_dawn, habitat, his_reach)
-  if not him.has_eaten { couple.cycle.neglect_brood() }
+  if not him.has_eaten or not couple.him.is_home() { couple.cycle.neglect_brood() }
   Day { night, her, him, dance, after: couple }
 }
 

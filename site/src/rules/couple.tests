@@ -69,3 +69,9 @@ test "one that can't get home sleeps where it is, and loses energy" {
   day = pair().live_day(Habitat { ..meadow([370, 500, 630, 700]), water: Water { tide: 20 } })
   expect day.her.has_eaten and day.after.her.perch == at(370) and day.after.her.energy == 1
 }
+
+test "a father who can't get home loses some of the brood, though he has eaten" {
+  day = pair().live_day(Habitat { ..meadow([300, 370, 500, 630]), water: Water { tide: -20 } })
+  expect day.him.has_eaten and not day.after.him.is_home()
+  expect day.after.cycle.pouch?.living == 54
+}

@@ -1,0 +1,50 @@
+// What the keeper has put in a tank.
+import json { Json }
+import ./point { Point }
+import ./water { Stream }
+
+pub const current_flow = 45
+
+pub table Kind | title: Str {
+  grass        | "Grass"
+  current      | "Current"
+  feeder       | "Feeder"
+}
+
+pub Kind is Json
+
+// For grass, `at` is the perch near its tip. Only a current has any use for `flows_left`.
+pub data Piece is Json { key id: Int, kind: Kind, at: Point, flows_left: Bool = false }
+
+pub fn Piece.stream(self) -> Stream {
+  Stream { center: @at, flow: if @flows_left { -current_flow } else { current_flow } }
+}
+
+pub data Layout is Json { pieces: List<Piece> = [] }
+
+pub fn Layout.of_kind(self, kind: Kind) -> List<Piece> {
+  @pieces.filter(piece => piece.kind == kind)
+}
+
+pub fn Layout.find(self, id: Int) -> Piece? { @pieces.first_where(piece => piece.id == id) }
+
+// The id is the lowest that's free.
+pub fn Layout.new_piece(self, kind: Kind, at: Point) -> Piece {
+  var id = 1
+  while @find(id) is not none { id += 1 }
+
+  Piece { id, kind, at }
+}
+
+// Puts `piece` in the place of the one with its id, or else adds it.
+pub fn Layout.put(edit self, piece: Piece) {
+  match @pieces.find_where(other => other.id == piece.id) {
+    some(position) => @pieces[position] = piece
+    none => @pieces.push(piece)
+  }
+}
+
+pub fn Layout.remove(edit self, id: Int) { @pieces.retain(piece => piece.id != id) }
+
+// The nearest place that's clear of the glass and the sand, with room above it for a seahorse.
+pub fn nearest_spot(x: Int, y: Int) -> Point { Point { x: x.clamp(40, 960), y: y.clamp(130, 420) } }

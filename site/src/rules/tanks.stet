@@ -26,7 +26,7 @@ pub fn Tank.supply(self, kind: Kind) -> Int {
 }
 
 pub table briefing(tank: Tank) -> Str {
-  :first_light  => "Coral and Pip live too far apart to meet. Bridge the gap with grass, and hang a feeder where they'll pass."
+  :first_light  => "Juno and Pip live too far apart to meet. Bridge the gap with grass, and hang a feeder where they'll pass."
   :outflow      => "The filter's outflow races through the middle of this tank. It will carry Iris across, but she has to get home again. Try facing currents into it."
   :spring_tides => "Two couples share one meadow, and the tide turns every week. A swim that's easy today may be too far in three days."
   :lagoon       => "Three couples, two streams and a tide. There is little grass to spare, so lay paths that they can share."
@@ -73,7 +73,7 @@ pub fn Tank.habitat(self, layout: Layout, day: Int) -> Habitat {
 pub fn Tank.couples(self) -> List<Couple> {
   match self {
     :first_light => [
-      couple(resident("Coral", 12, 160, 350, 170), resident("Pip", 44, 840, 330, 160), 168, 216),
+      couple(resident("Juno", 12, 160, 350, 170), resident("Pip", 44, 840, 330, 160), 168, 216),
     ]
     :outflow => [
       couple(resident("Iris", 275, 130, 340, 160), resident("Moss", 95, 870, 340, 140), 168, 216),

@@ -47,4 +47,4 @@ pub fn Layout.put(edit self, piece: Piece) {
 pub fn Layout.remove(edit self, id: Int) { @pieces.retain(piece => piece.id != id) }
 
 // The nearest place that's clear of the glass and the sand, with room above it for a seahorse.
-pub fn nearest_spot(x: Int, y: Int) -> Point { Point { x: x.clamp(40, 960), y: y.clamp(130, 420) } }
+pub fn nearest_spot(x: Int, y: Int) -> Point { Point { x: x.clamp(40, 960), y: y.clamp(170, 420) } }

@@ -1,26 +1,24 @@
-import ./drawing/creature { Creature, Pose }
-import ./drawing/scenery
-import ./drawing/vector { Vector }
-import ./rules/point { tank_height, tank_width }
-import ./rules/tanks { Tank }
+// The Seahorses' Morning Dance. This file lays out the page.
+import widgets/toasts
+import widgets/tooltips
+import ./views/aquarium { Aquarium }
+import ./views/toolbar { Toolbar }
 
 view Page() {
-  <main class="dark">
-    <h1>"The Seahorses’ Morning Dance"</h1>
-    <svg viewBox="0 0 {tank_width} {tank_height}" role="img" aria-label="The tank">
-      <scenery.Paints/>
-      <scenery.Backdrop sunrise={0.8}/>
-      for i, couple in Tank.first_light.couples() key i {
-        for j, one in [couple.her, couple.him] key j {
-          <scenery.Home at={one.home} name={one.name} hue={one.hue}/>
-          <Creature
-            hue={one.hue}
-            is_male={j == 1}
-            fullness={0.7}
-            pose={Pose { at: Vector.of(one.perch), facing: if j == 0 { 1.0 } else { -1.0 } }}
-          />
-        }
-      }
-    </svg>
-  </main>
+  <div class="page dark">
+    <header>
+      <hgroup>
+        <h1>"The Seahorses’ " <em>"Morning Dance"</em></h1>
+        <p>"Help them meet each dawn, so her eggs are ripe when his pouch comes free."</p>
+      </hgroup>
+    </header>
+    <main>
+      <section class="stage" aria-label="Tank">
+        <Toolbar/>
+        <Aquarium/>
+      </section>
+    </main>
+    <toasts.ToastList/>
+    <tooltips.Tooltips/>
+  </div>
 }

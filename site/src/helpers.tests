@@ -1,0 +1,18 @@
+// Steps that the page's tests share.
+import test_tabs { BrowserTab, css }
+
+// Moves the pointer to a place in the tank, given in the tank's own millimeters.
+pub fn point(tab: BrowserTab, x: Int, y: Int) { tab.point_at(css("#tank"), F64(x), F64(y)) }
+
+pub fn press_at(tab: BrowserTab, x: Int, y: Int) {
+  point(tab, x, y)
+  tab.pointer_down()
+  tab.pointer_up()
+}
+
+// Where each piece is, as a screen reader hears it.
+pub fn pieces(tab: BrowserTab) -> List<Text> {
+  List.filled_by(tab.count(css(".handle")), i => {
+    tab.name_of(css(".handle:nth-child({i + 1} of .handle)"))
+  })
+}

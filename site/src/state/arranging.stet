@@ -1,0 +1,116 @@
+// Placing, dragging and removing pieces. A drag changes the plan only when it ends.
+import widgets/toasts
+import ../rules/layout { Kind, Layout, Piece, nearest_spot }
+import ../rules/plan { Refusal, check_free, spare }
+import ../rules/point { Point }
+import ./keeper
+
+// A piece under a pointer, with how far the piece is from the place where it was grasped.
+data Grip { piece: Piece, pointer: Int, offset: (Int, Int) = (0, 0) }
+
+// This is the kind of piece that a press on open water places.
+pub var tool = Kind.grass
+
+var grip: Grip? = none
+var selected_id: Int? = none
+
+// The plan's layout, with any piece that's being dragged where the pointer has it.
+pub live layout = with_grip(keeper.plan.layout)
+pub live selected: Piece? = if @selected_id is some(id) { @layout.find(id) } else { none }
+pub live is_dragging = @grip is not none
+
+fn with_grip(take saved: Layout) -> Layout {
+  if @grip is some(held) { saved.put(held.piece) }
+  saved
+}
+
+pub fn left_over(kind: Kind) -> Int { spare(keeper.season, @layout, kind) }
+pub fn choose_tool(kind: Kind) { @tool = kind }
+pub fn select(id: Int) { @selected_id = id }
+
+// Drops whatever is being dragged back where it came from, and selects nothing.
+pub fn let_go() {
+  @grip = none
+  @selected_id = none
+}
+
+// Takes hold of the piece within `slack` of the pointer, or else of a new one.
+pub fn press(at: Point, pointer: Int, slack: Int) {
+  if @grip is not none { return }
+  @selected_id = none
+  if piece_near(at, slack) is some(piece) {
+    check_free(keeper.season, piece) catch refusal { return explain(refusal) }
+    hold(Grip { piece, pointer, offset: (piece.at.x - at.x, piece.at.y - at.y) })
+  } else if left_over(@tool) > 0 {
+    hold(Grip { piece: @layout.new_piece(@tool, nearest_spot(at.x, at.y)), pointer })
+  } else {
+    explain(:none_left(@tool))
+  }
+}
+
+fn hold(held: Grip) {
+  @grip = held
+  @selected_id = held.piece.id
+}
+
+// Grass can be taken by its stem too, unless the keeper is placing something else over it.
+fn piece_near(at: Point, slack: Int) -> Piece? {
+  nearest = try @layout.pieces.min_by(piece => piece.at.squared_distance(at))
+  if nearest.at.is_within(slack, at) { return nearest }
+  if @tool != :grass { return none }
+  @layout.of_kind(:grass).first_where(tuft => (tuft.at.x - at.x).abs() <= 16 and at.y > tuft.at.y)
+}
+
+pub fn drag(to: Point, pointer: Int) {
+  if edit @grip is some(held) and held.pointer == pointer {
+    held.piece.at = nearest_spot(to.x + held.offset.0, to.y + held.offset.1)
+  }
+}
+
+pub fn release(pointer: Int) {
+  held = @grip else return
+  if held.pointer != pointer { return }
+  put(held.piece)
+  @grip = none
+  Window.focus("piece-{held.piece.id}")
+}
+
+// For the keyboard, this places a piece at the first clear spot across the middle of the tank.
+pub fn place_in_open_water() {
+  spots = [500, 580, 420, 660, 340, 740, 260].map(x => nearest_spot(x, 300))
+  spot = spots.first_where(at => @layout.pieces.all(piece => not piece.at.is_within(30, at)))
+  piece = @layout.new_piece(@tool, spot else spots[0])
+  put(piece)
+  Window.focus("piece-{piece.id}")
+}
+
+pub fn nudge(right: Int, down: Int) {
+  piece = @selected else return
+  put(Piece { ..piece, at: nearest_spot(piece.at.x + right, piece.at.y + down) })
+}
+
+pub fn turn_around() {
+  piece = @selected else return
+  if piece.kind == :current { put(Piece { ..piece, flows_left: not piece.flows_left }) }
+}
+
+pub fn remove() {
+  piece = @selected else return
+  var next = copy keeper.plan
+  next.remove(keeper.season, piece) catch refusal { return explain(refusal) }
+  keeper.adopt(next)
+  let_go()
+}
+
+fn put(piece: Piece) {
+  var next = copy keeper.plan
+  next.put(keeper.season, piece) catch refusal { return explain(refusal) }
+  keeper.adopt(next)
+}
+
+fn explain(refusal: Refusal) {
+  toasts.show(match refusal {
+    :none_left(kind) => "There's no {kind.name} left to place. Move what's in the tank instead."
+    :in_use(name) => "{name} is sleeping on that grass, so it has to stay for now."
+  })
+}

@@ -1,0 +1,56 @@
+// The keeper's work in each tank, which is saved in the browser, and its undo history.
+import json { Json }
+import storage
+import extra/undo
+import ../rules/plan { Plan }
+import ../rules/season { Season }
+import ../rules/tanks { Tank }
+
+data Progress is Json { plan: Plan = Plan {}, most_young: Int = 0 }
+data Saved is Json { tank: Tank = :first_light, progress: Map<Tank, Progress> = Map() }
+
+var history = undo.History<Plan>.new(max_steps: 200)
+
+// Undo would erase another tab's work, so that work ends the history.
+live store = storage.slot("seahorses", Saved {}, on.outside_change: @history.clear())
+
+pub live tank = @store.value.tank
+pub live plan = @store.value.progress.get(@tank)?.plan else Plan {}
+pub live season = Season(@tank, @plan.past)
+
+pub live can_undo = @history.can_undo()
+pub live can_redo = @history.can_redo()
+
+pub fn most_young(of: Tank) -> Int { @store.value.progress.get(of)?.most_young else 0 }
+
+pub fn visit(chosen: Tank) {
+  if chosen == @tank { return }
+  @history.clear()
+  @store.change(saved => saved.tank = chosen)
+}
+
+// Makes `next` the open tank's plan, as one step that can be undone.
+pub fn adopt(next: Plan) {
+  if next == @plan { return }
+  @history.record(@plan)
+  save(next)
+}
+
+pub fn undo_step() {
+  var earlier = copy @plan
+  if @history.undo(edit earlier) { save(earlier) }
+}
+
+pub fn redo_step() {
+  var later = copy @plan
+  if @history.redo(edit later) { save(later) }
+}
+
+fn save(next: Plan) {
+  open_tank = @tank
+  young = Season(open_tank, next.past).young_born()
+  @store.change(saved => {
+    edit progress = saved.progress.get_or_insert(open_tank, Progress {})
+    progress = Progress { plan: next, most_young: max(progress.most_young, young) }
+  })
+}

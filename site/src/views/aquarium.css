@@ -1,0 +1,18 @@
+svg {
+  display: block;
+  width: 100%;
+  border-radius: 14px 14px 0 0;
+  cursor: crosshair;
+  touch-action: none;
+  user-select: none;
+}
+
+svg:focus-visible { outline-offset: -2px }
+.dragging, .dragging .handle { cursor: grabbing }
+
+.handle { cursor: grab; outline: none }
+.ring { fill: transparent; stroke: #fff; stroke-width: 1.5; stroke-opacity: 0 }
+.handle:hover .ring { stroke-opacity: 0.5 }
+.handle.selected .ring { stroke-opacity: 0.9 }
+.handle:focus-visible .ring { stroke: var(--gold); stroke-width: 3; stroke-opacity: 1 }
+.bud { fill: #d9ffd0; stroke: #1f7a55; stroke-width: 2 }

@@ -1,0 +1,107 @@
+// The tank itself, and the pointer and the keys that arrange it.
+import ../drawing/creature { Creature, Pose }
+import ../drawing/pieces
+import ../drawing/scenery
+import ../drawing/vector { Vector }
+import ../rules/layout { Layout, Piece }
+import ../rules/point { Point, tank_height, tank_width }
+import ../rules/tanks { outflows }
+import ../state/arranging
+import ../state/keeper
+
+pub view Aquarium() {
+  <svg
+    id="tank"
+    class.dragging={arranging.is_dragging}
+    viewBox="0 0 {tank_width} {tank_height}"
+    role="group"
+    aria-label="The tank. Press Enter to place a piece."
+    tabindex="0"
+    on.pointerdown={
+      if event.button == 0 { arranging.press(place_of(event), event.id, slack(event)) }
+    }
+    on.pointermove={arranging.drag(place_of(event), event.id)}
+    on.pointerup={arranging.release(event.id)}
+    on.pointercancel={arranging.let_go()}
+    on.keydown.enter={if event.target_is_self { arranging.place_in_open_water() }}
+  >
+    <scenery.Paints/>
+    <scenery.Backdrop sunrise={0.7}/>
+    <Furnishings layout={arranging.layout}/>
+    for i, couple in keeper.season.couples key i {
+      for j, one in [couple.her, couple.him] key j {
+        <Creature
+          hue={one.hue}
+          is_male={j == 1}
+          fullness={0.5}
+          pose={Pose { at: Vector.of(one.perch), facing: if j == 0 { 1.0 } else { -1.0 } }}
+        />
+      }
+    }
+    for piece in arranging.layout.pieces { <Handle piece={piece}/> }
+  </svg>
+}
+
+// An event is in pixels, and the tank may be drawn at any size.
+fn place_of(event: PointerEvent) -> Point {
+  scale = F64(tank_width) / event.width
+  Point {
+    x: (event.x * scale).round().to_int_clamped(0, tank_width),
+    y: (event.y * scale).round().to_int_clamped(0, tank_height),
+  }
+}
+
+// How far a press may miss a piece by, and still take hold of it.
+fn slack(event: PointerEvent) -> Int {
+  if event.touch { 50 } else { 26 }
+}
+
+view Furnishings(layout: Layout) {
+  for i, stream in outflows(keeper.tank) key i { <pieces.Flowing stream={stream}/> }
+  for piece in layout.of_kind(:current) { <pieces.Flowing stream={piece.stream()}/> }
+  for piece in layout.of_kind(:grass) { <pieces.Grass at={piece.at} seed={piece.id}/> }
+  for one in keeper.tank.couples().flat_map(couple => [couple.her, couple.him]) key one.name {
+    <scenery.Home at={one.home} name={one.name} hue={one.hue}/>
+  }
+  for piece in layout.of_kind(:feeder) { <pieces.Feeder at={piece.at}/> }
+  for piece in layout.of_kind(:current) {
+    <pieces.Pump at={piece.at} flows_left={piece.flows_left}/>
+  }
+}
+
+// The ring by which a piece is dragged, or moved with the arrow keys.
+view Handle(piece: Piece) {
+  <g
+    id="piece-{piece.id}"
+    class="handle"
+    class.selected={arranging.selected?.id == piece.id}
+    transform="translate({piece.at.x} {piece.at.y})"
+    role="button"
+    aria-label={describe(piece)}
+    tabindex="0"
+    on.focus={if not arranging.is_dragging { arranging.select(piece.id) }}
+    on.keydown={steer(event)}
+  >
+    <circle class="ring" r="22"/>
+    if piece.kind == :grass { <circle class="bud" r="6"/> }
+  </g>
+}
+
+fn describe(piece: Piece) -> Text {
+  flow = if piece.flows_left { " to the left" } else { " to the right" }
+  name = "{piece.kind.title}{if piece.kind == :current { flow } else { "" }}"
+  "{name}, {piece.at.x / 10} cm across and {piece.at.y / 10} cm down"
+}
+
+fn steer(event: KeyEvent) {
+  step = if event.shift { 50 } else { 10 }
+  match event.key {
+    "ArrowLeft" => arranging.nudge(-step, 0)
+    "ArrowRight" => arranging.nudge(step, 0)
+    "ArrowUp" => arranging.nudge(0, -step)
+    "ArrowDown" => arranging.nudge(0, step)
+    else => return
+  }
+
+  event.prevent_default()
+}

@@ -1,0 +1,19 @@
+.toolbar { display: flex; flex-wrap: wrap; justify-content: space-between; gap: 6px; padding: 8px }
+
+.group {
+  display: flex;
+  gap: 2px;
+  padding: 3px;
+  border-radius: 11px;
+  background: rgb(6 24 38 / 0.82);
+}
+
+.tool[aria-pressed="true"] { background: var(--foam); color: var(--deep) }
+.count { font-variant-numeric: tabular-nums; opacity: 0.75 }
+.count::before { content: "×" }
+
+/* Where there's room, the tools float in the top of the water, which is above any perch. */
+@media (min-width: 1100px), (760px <= width < 960px) {
+  .toolbar { position: absolute; inset: 0 0 auto; pointer-events: none }
+  .group { pointer-events: auto }
+}

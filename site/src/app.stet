@@ -1,7 +1,10 @@
 // The Seahorses' Morning Dance. This file lays out the page.
+import widgets/tabs
 import widgets/toasts
 import widgets/tooltips
 import ./views/aquarium { Aquarium }
+import ./views/controls { Controls }
+import ./views/tank_tabs { TankTabs }
 import ./views/toolbar { Toolbar }
 
 view Page() {
@@ -11,12 +14,16 @@ view Page() {
         <h1>"The Seahorses’ " <em>"Morning Dance"</em></h1>
         <p>"Help them meet each dawn, so her eggs are ripe when his pouch comes free."</p>
       </hgroup>
+      <TankTabs/>
     </header>
     <main>
-      <section class="stage" aria-label="Tank">
-        <Toolbar/>
-        <Aquarium/>
-      </section>
+      <tabs.Panel id="tanks">
+        <section class="stage" aria-label="Tank">
+          <Toolbar/>
+          <Aquarium/>
+          <Controls/>
+        </section>
+      </tabs.Panel>
     </main>
     <toasts.ToastList/>
     <tooltips.Tooltips/>

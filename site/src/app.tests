@@ -1,8 +1,62 @@
 import test_tabs { css, open_tab }
+import ./helpers { open_tank, pieces, point, press_at }
+import ./rules/samples { arranged, solution }
 
 with test_tabs
 
 test "the first tank has a couple, each at its own coral" {
   tab = open_tab("/")
   expect tab.texts(css(".home text")) == ["Juno", "Pip"] and tab.count(css(".creature")) == 2
+}
+
+test "the forecast follows a drag, before it's let go" {
+  tab = open_tank(:first_light, arranged([(340, 320), (680, 320)]))
+  expect tab.texts(css(".tag")) == ["34 cm apart"] and tab.count(css(".reach")) == 2
+  point(tab, 400, 200)
+  tab.pointer_down()
+  expect tab.texts(css(".tag")) == ["31 cm apart"]
+  point(tab, 520, 300)
+  expect tab.texts(css(".tag")) == ["They'll dance here"] and tab.count(css(".reach")) == 0
+  expect tab.attribute(css(".routes > g:first-child .route"), "d")
+    == "M 160.0 350.0 Q 250.0 291.0 340.0 320.0 Q 430.0 266.0 520.0 300.0"
+}
+
+test "the forecast warns of a stranding, and the grass can't then be moved" {
+  tab = open_tank(:outflow, arranged([(300, 340), (520, 340)]))
+  expect tab.texts(css(".tag")) == ["35 cm apart", "Iris will be stranded"]
+  tab.click("Skip a day")
+  press_at(tab, 520, 340)
+  expect tab.is_visible("Iris is sleeping on that grass, so it has to stay for now.")
+}
+
+test "days pass until the season is over, and starting again keeps the tank and its stars" {
+  tab = open_tank(:spring_tides, solution(:spring_tides))
+  tab.click("Skip a day")
+  expect tab.is_visible("Day 2 of 28") and tab.is_visible("Tide: 1.8 cm to the right")
+  tab.click("Skip a week")
+  expect tab.is_visible("Day 9 of 28") and tab.is_visible("Tide: 1.8 cm to the left")
+  for _ in 0..3 { tab.click("Skip a week") }
+  expect tab.is_visible("The season is over") and tab.is_disabled("Skip a day")
+  tab.click("Start the season again")
+  expect tab.is_visible("Day 1 of 28") and pieces(tab).size == 7
+  expect tab.texts(css(".earned")) == ["★★★"]
+}
+
+test "each tank keeps its own pieces and its own date" {
+  tab = open_tank(:first_light, solution(:first_light))
+  tab.click("Skip a day")
+  tab.click("The Lagoon")
+  expect tab.is_visible("Day 1 of 28") and pieces(tab).is_empty() and tab.is_disabled("Undo")
+  expect tab.count(css(".creature")) == 6
+  tab.click("First Light")
+  expect tab.is_visible("Day 2 of 28") and pieces(tab).size == 4
+}
+
+test "a drag ends if another tab changes the tank under it" {
+  (first, second) = (open_tab("/"), open_tab("/"))
+  point(first, 300, 300)
+  first.pointer_down()
+  second.click("Skip a day")
+  first.pointer_up()
+  expect pieces(first).is_empty() and first.is_visible("Day 2 of 28")
 }

@@ -1,5 +1,8 @@
 // Steps that the page's tests share.
-import test_tabs { BrowserTab, css }
+import json
+import test_tabs { BrowserTab, css, open_blank_tab }
+import ./rules/layout { Layout }
+import ./rules/tanks { Tank }
 
 // Moves the pointer to a place in the tank, given in the tank's own millimeters.
 pub fn point(tab: BrowserTab, x: Int, y: Int) { tab.point_at(css("#tank"), F64(x), F64(y)) }
@@ -15,4 +18,13 @@ pub fn pieces(tab: BrowserTab) -> List<Text> {
   List.filled_by(tab.count(css(".handle")), i => {
     tab.name_of(css(".handle:nth-child({i + 1} of .handle)"))
   })
+}
+
+// Opens the page on the first day in a tank that's been arranged already.
+pub fn open_tank(tank: Tank, layout: Layout) -> BrowserTab {
+  tab = open_blank_tab()
+  saved = json.fill(`{"tank": ?, "progress": [[?, {"plan": {"layout": ?}}]]}`, tank, tank, layout)
+  tab.store(:local, "seahorses", saved)
+  tab.visit("/")
+  tab
 }

@@ -19,6 +19,20 @@ pub live layout = with_grip(keeper.plan.layout)
 pub live selected: Piece? = if @selected_id is some(id) { @layout.find(id) } else { none }
 pub live is_dragging = @grip is not none
 
+// A key or another tab may change the plan in the middle of a drag, which then no longer applies.
+task abandon_drag {
+  restart on keeper.plan
+
+  @grip = none
+}
+
+task leave_tank {
+  restart on keeper.tank
+
+  let_go()
+  @tool = :grass
+}
+
 fn with_grip(take saved: Layout) -> Layout {
   if @grip is some(held) { saved.put(held.piece) }
   saved
@@ -96,16 +110,12 @@ pub fn turn_around() {
 
 pub fn remove() {
   piece = @selected else return
-  var next = copy keeper.plan
-  next.remove(keeper.season, piece) catch refusal { return explain(refusal) }
-  keeper.adopt(next)
+  keeper.revise(plan => plan.remove(keeper.season, piece)) catch refusal { return explain(refusal) }
   let_go()
 }
 
 fn put(piece: Piece) {
-  var next = copy keeper.plan
-  next.put(keeper.season, piece) catch refusal { return explain(refusal) }
-  keeper.adopt(next)
+  keeper.revise(plan => plan.put(keeper.season, piece)) catch refusal { explain(refusal) }
 }
 
 fn explain(refusal: Refusal) {

@@ -29,12 +29,17 @@ pub fn visit(chosen: Tank) {
   @store.change(saved => saved.tank = chosen)
 }
 
-// Makes `next` the open tank's plan, as one step that can be undone.
-pub fn adopt(next: Plan) {
+// Changes the open tank's plan, as one step that can be undone.
+pub fn revise<E>(change: fn(edit Plan) fails E) fails E {
+  var next = copy @plan
+  change(edit next)
   if next == @plan { return }
   @history.record(@plan)
   save(next)
 }
+
+pub fn pass_days(count: Size) { revise(next => next.pass_days(count)) }
+pub fn start_again() { revise(next => next.start_again()) }
 
 pub fn undo_step() {
   var earlier = copy @plan

@@ -1,6 +1,7 @@
 // The tank itself, and the pointer and the keys that arrange it.
 import ../drawing/creature { Creature, Pose }
 import ../drawing/pieces
+import ../drawing/routes { Forecast }
 import ../drawing/scenery
 import ../drawing/vector { Vector }
 import ../rules/layout { Layout, Piece }
@@ -8,6 +9,7 @@ import ../rules/point { Point, tank_height, tank_width }
 import ../rules/tanks { outflows }
 import ../state/arranging
 import ../state/keeper
+import ../state/outlook
 
 pub view Aquarium() {
   <svg
@@ -28,6 +30,11 @@ pub view Aquarium() {
     <scenery.Paints/>
     <scenery.Backdrop sunrise={0.7}/>
     <Furnishings layout={arranging.layout}/>
+    if outlook.forecast is some(entry) {
+      for i, day in entry.days key i {
+        <Forecast day={day} habitat={entry.habitat} is_followed={i == outlook.followed}/>
+      }
+    }
     for i, couple in keeper.season.couples key i {
       for j, one in [couple.her, couple.him] key j {
         <Creature

@@ -1,0 +1,87 @@
+// Draws a couple's forecast over the tank: their routes, how the dawn ends, and who gets stuck.
+import math { tau }
+import ../rules/couple { Day }
+import ../rules/point { Across, Down, Point }
+import ../rules/seahorse { Outing, Seahorse }
+import ../rules/swimming { Habitat, Reach, Route }
+import ../rules/water { max_flow }
+import ./vector { Vector, polygon }
+
+// Only the couple that's followed gets words and outlines, since three sets would be a tangle.
+pub view Forecast(day: Day, habitat: Habitat, is_followed: Bool) {
+  live hers = Vector.of(day.her.dawn.end())
+  live his = Vector.of(day.him.dawn.end())
+
+  <g class="routes" class.followed={is_followed}>
+    for (one, outing) in [(day.after.her, day.her), (day.after.him, day.him)] key one.name {
+      <g style.--hue={one.hue}>
+        <path class="route" d={arches(outing.dawn)}/>
+        if is_followed and stuck_at(day, one, outing) is some(perch) {
+          <path class="reach" d={polygon(reach_outline(habitat, perch, outing.reach))}/>
+        }
+      </g>
+    }
+    if is_followed {
+      if day.dance is none {
+        <path class="gap" d="M {@hers.svg()} L {@his.svg()}"/>
+        <Tag at={@hers.toward(@his, 0.5)} text="{day.gap_in_centimeters()} cm apart"/>
+      } else {
+        <Tag at={@hers.moved(0.0, -52.0)} text="They'll dance here" is_good/>
+      }
+      for one in [day.after.her, day.after.him].filter(one => not one.is_home()) key one.name {
+        below = if one.name == day.after.her.name { 36.0 } else { 64.0 }
+        <Tag at={Vector.of(one.perch).moved(0.0, below)} text="{one.name} will be stranded"/>
+      }
+    }
+  </g>
+}
+
+view Tag(at: Vector, text: Str, is_good: Bool = false) {
+  live width = 24.0 + 7.4 * F64(text.size)
+  live x = at.x.clamp(@width / 2.0, 1000.0 - @width / 2.0)
+
+  <g class="tag" class.good={is_good} transform="translate({@x} {at.y})">
+    <rect x={-@width / 2.0} y="-13" width={@width} height="26" rx="13"/>
+    <text y="5">{text}</text>
+  </g>
+}
+
+// The perch where a seahorse gives up, short of its partner or else of its home.
+fn stuck_at(day: Day, one: Seahorse, outing: Outing) -> Point? {
+  if day.dance is none { return outing.dawn.end() }
+  if one.is_home() { none } else { one.perch }
+}
+
+fn arches(route: Route) -> Text {
+  var path = "M {Vector.of(route.start()).svg()}"
+  for i in 1..route.stops.size {
+    (from, to) = (Vector.of(route.stops[i - 1]), Vector.of(route.stops[i]))
+    path.add(" Q {from.toward(to, 0.5).moved(0.0, -44.0).svg()} {to.svg()}")
+  }
+
+  path
+}
+
+const directions = 72
+
+// The edge of the water that one swim can cover. It asks the real rule, so currents bend it.
+fn reach_outline(habitat: Habitat, from: Point, reach: Reach) -> List<Vector> {
+  List.filled_by(directions, direction => {
+    angle = tau * F64(direction) / F64(directions)
+    var near = 0, far = reach + max_flow + 1
+    while far - near > 1 {
+      middle = (near + far) / 2
+      is_in_reach = step(from, angle, middle) is some(to) and habitat.can_swim(from, to, reach)
+      if is_in_reach { near = middle } else { far = middle }
+    }
+
+    Vector.of(step(from, angle, near) else from)
+  })
+}
+
+// This is none outside the tank.
+fn step(from: Point, angle: F64, distance: Int) -> Point? {
+  x = from.x + (F64(distance) * angle.cos()).round().to_int_clamped()
+  y = from.y + (F64(distance) * angle.sin()).round().to_int_clamped()
+  Point { x: try Across.of(x), y: try Down.of(y) }
+}

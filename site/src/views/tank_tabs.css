@@ -1,0 +1,1 @@
+.earned { color: var(--gold); font-size: 0.75rem }

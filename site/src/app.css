@@ -7,3 +7,11 @@ h1 em { color: var(--gold) }
 hgroup p { margin: 0; color: var(--mist); font-size: 0.9rem }
 
 .stage { position: relative; border-radius: 14px; background: var(--panel) }
+
+.room { display: grid; grid-template-columns: minmax(0, 1fr); gap: 12px; margin: 0; padding: 0 }
+.sidebar { display: flex; flex-direction: column; gap: 8px }
+
+@media (min-width: 960px) {
+  .room { grid-template-columns: minmax(0, 1fr) 320px }
+  .stage { align-self: start }
+}

@@ -4,6 +4,8 @@ import widgets/toasts
 import widgets/tooltips
 import ./views/aquarium { Aquarium }
 import ./views/controls { Controls }
+import ./views/couple_card { CoupleCards }
+import ./views/goal { Goal }
 import ./views/tank_tabs { TankTabs }
 import ./views/toolbar { Toolbar }
 
@@ -17,12 +19,16 @@ view Page() {
       <TankTabs/>
     </header>
     <main>
-      <tabs.Panel id="tanks">
+      <tabs.Panel id="tanks" class="room">
         <section class="stage" aria-label="Tank">
           <Toolbar/>
           <Aquarium/>
           <Controls/>
         </section>
+        <div class="sidebar">
+          <Goal/>
+          <CoupleCards/>
+        </div>
       </tabs.Panel>
     </main>
     <toasts.ToastList/>

@@ -1,0 +1,50 @@
+import test_tabs { css }
+import ../helpers { open_tank }
+import ../rules/layout { Layout }
+import ../rules/samples { arranged, solution }
+
+with test_tabs
+
+test "without a meeting, both clocks lose exactly a day" {
+  tab = open_tank(:first_light, Layout {})
+  expect tab.texts(css(".forecast li"))
+    == ["They are kept apart by 69 cm.", "Juno and Pip can't reach food."]
+  expect tab.texts(css(".clock b")) == ["5 d 0 h", "7 d 0 h"]
+  tab.click("Skip a day")
+  expect tab.texts(css(".clock b")) == ["4 d 0 h", "6 d 0 h"]
+  expect tab.texts(css(".timing")) == ["Her eggs are 48 hours ahead."]
+  expect tab.has_text(css(".clocks"), "His 54 young are due in")
+}
+
+test "a dance moves both clocks by what the forecast said" {
+  tab = open_tank(:first_light, solution(:first_light))
+  expect tab.texts(css(".forecast li"))
+    == ["They dance for 2 minutes.", "Juno slows by 2 hours, and Pip hurries by 2 hours."]
+  tab.click("Skip a day")
+  expect tab.texts(css(".clock b")) == ["4 d 2 h", "5 d 22 h"]
+  expect tab.texts(css(".timing")) == ["Her eggs are 44 hours ahead."]
+  expect tab.attribute(css(".clock:first-child .track div"), "style") == "width: 40%;"
+}
+
+test "figures are learned by dancing, and births count toward the stars" {
+  tab = open_tank(:first_light, solution(:first_light))
+  expect tab.texts(css(".known")) == ["Brightening"] and tab.texts(css(".young b")) == ["0"]
+  tab.click("Skip a week")
+  expect tab.texts(css(".known")) == ["Brightening", "Bow", "Promenade", "Carousel"]
+  expect tab.texts(css(".young b")) == ["60"] and tab.count(css(".reached")) == 0
+  for _ in 0..2 { tab.click("Skip a week") }
+  expect tab.texts(css(".young b")) == ["180"] and tab.texts(css(".reached")) == ["100"]
+}
+
+test "the forecast names only the partner who's in trouble" {
+  tab = open_tank(:outflow, arranged([(300, 340), (520, 340), (720, 340)], [(900, 300)]))
+  expect tab.texts(css(".forecast .mood-sad")) == ["Iris can't get home."]
+}
+
+test "choosing another couple shows their clocks, and their forecast in the tank" {
+  tab = open_tank(:spring_tides, Layout {})
+  tab.click("Saffron & Reed")
+  expect tab.texts(css(".clock b")) == ["8 d 0 h", "6 d 0 h"]
+  expect tab.texts(css(".timing")) == ["His pouch is 48 hours ahead."]
+  expect tab.texts(css(".tag")) == ["69 cm apart"]
+}

@@ -16,6 +16,9 @@
   --background: var(--deep);
   --card: var(--panel);
   --popover: #12304a;
+  --secondary: #1b3b56;
+  --muted: #1b3b56;
+  --accent: #244a69;
   --border: var(--line);
   --muted-foreground: var(--mist);
   --font-size: 15px;

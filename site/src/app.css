@@ -12,6 +12,6 @@ hgroup p { margin: 0; color: var(--mist); font-size: 0.9rem }
 .sidebar { display: flex; flex-direction: column; gap: 8px }
 
 @media (min-width: 960px) {
-  .room { grid-template-columns: minmax(0, 1fr) 320px }
-  .stage { align-self: start }
+  .room { grid-template-columns: minmax(0, 1fr) 320px; grid-template-rows: auto 1fr; align-items: start }
+  .sidebar { grid-area: 1 / 2 / span 2 }
 }

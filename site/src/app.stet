@@ -3,6 +3,7 @@ import widgets/tabs
 import widgets/toasts
 import widgets/tooltips
 import ./views/aquarium { Aquarium }
+import ./views/calendar { Calendar }
 import ./views/controls { Controls }
 import ./views/couple_card { CoupleCards }
 import ./views/goal { Goal }
@@ -29,6 +30,7 @@ view Page() {
           <Goal/>
           <CoupleCards/>
         </div>
+        <Calendar/>
       </tabs.Panel>
     </main>
     <toasts.ToastList/>

@@ -37,6 +37,18 @@ pub fn Cycle.free_in(self) -> Int { @pouch?.due_in else 0 }
 // waiting.
 pub fn Cycle.lead(self) -> Int { @free_in() - max(@ripe_in, 0) }
 
+// These two go from 0 to 1, and are only for drawing.
+pub fn Cycle.ripeness(self) -> F64 { share_done(@ripe_in, @pace.egg_hours) }
+
+pub fn Cycle.gestation(self) -> F64 {
+  if @pouch is some(brood) { share_done(brood.due_in, @pace.brood_hours) } else { 0.0 }
+}
+
+fn share_done(left: Int, whole: Hours) -> F64 { (1.0 - F64(left) / F64(whole)).clamp(0.0, 1.0) }
+
+// How many dawns it takes for this many hours to go by.
+pub fn dawns_in(hours: Int) -> Int { hours.ceil_div(hours_a_day) }
+
 // What happened between one dawn and the next.
 pub data Night { birth: Birth?, were_eggs_dropped: Bool }
 

@@ -39,6 +39,7 @@ pub fn revise<E>(change: fn(edit Plan) fails E) fails E {
 }
 
 pub fn pass_days(count: Size) { revise(next => next.pass_days(count)) }
+pub fn rewind(day: Int) { revise(next => next.rewind(day)) }
 pub fn start_again() { revise(next => next.start_again()) }
 
 pub fn undo_step() {

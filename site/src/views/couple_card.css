@@ -1,5 +1,5 @@
 .couple { display: grid; align-content: start; gap: 3px; padding: 9px 14px; border-radius: 14px; background: var(--panel) }
-.couple.followed { flex: 1; gap: 10px; padding-block: 11px }
+.couple.followed { gap: 12px; padding-block: 11px }
 .couple:not(.followed) { position: relative }
 .couple:not(.followed):hover { background: var(--popover) }
 

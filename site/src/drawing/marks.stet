@@ -1,0 +1,121 @@
+// The calendar's marks. A couple's day is a column: her eggs, then their meeting, then his pouch.
+import ../rules/breeding { dawns_in }
+import ../rules/couple { Couple, Day }
+import ../rules/dance
+
+const her_row = -25
+const his_row = 25
+
+const heart_path = "M 0 6 C -10 -1 -5 -9 0 -3.5 C 5 -9 10 -1 0 6 Z"
+
+const star_path = "M 0 -14 L 4 -9.7 L 9.9 -9.9 L 9.7 -4 L 14 0 L 9.7 4 L 9.9 9.9 L 4 9.7 L 0 14"
+  + " L -4 9.7 L -9.9 9.9 L -9.7 4 L -14 0 L -9.7 -4 L -9.9 -9.9 L -4 -9.7 Z"
+
+view Column(children: view()) {
+  <svg class="column" viewBox="-15 -40 30 80" aria-hidden="true">
+    <path class="thread" d="M -15 {her_row} h 30 M -15 {his_row} h 30"/>
+    children()
+  </svg>
+}
+
+pub view PastDay(day: Day) {
+  live cycle = day.after.cycle
+  live were_eggs_passed = day.dance?.exchange is some(:eggs_passed(_))
+
+  <Column>
+    match day.meeting() {
+      :danced => if @were_eggs_passed { <Passing/> } else { <Danced day={day}/> }
+      :near_miss => <NearMiss/>
+      :apart => <Apart/>
+    }
+    <g transform="translate(0 {her_row})" style.--hue={day.after.her.hue}>
+      if day.night.were_eggs_dropped {
+        <Dropped/>
+      } else if @were_eggs_passed or @cycle.is_ripe() {
+        <circle class="bead ripe" r="9"/>
+      } else {
+        <Bead fullness={@cycle.ripeness()}/>
+      }
+    </g>
+    <g transform="translate(0 {his_row})" style.--hue={day.after.him.hue}>
+      if day.night.birth is some(birth) {
+        <Born text="{birth.young}"/>
+      } else if @cycle.pouch is none {
+        <circle class="vacant" r="4"/>
+      } else {
+        <Bead fullness={@cycle.gestation()}/>
+      }
+    </g>
+  </Column>
+}
+
+// A day that's still to come, marked if either clock, left alone, would run out on it.
+pub view FutureDay(couple: Couple, days_ahead: Int) {
+  <Column>
+    if not couple.cycle.is_ripe() and dawns_in(couple.cycle.ripe_in) == days_ahead {
+      <circle class="expected eggs" style.--hue={couple.her.hue} cy={her_row} r="9"/>
+    }
+    if dawns_in(couple.cycle.free_in()) == days_ahead {
+      <path
+        class="expected birth"
+        style.--hue={couple.him.hue}
+        transform="translate(0 {his_row}) scale(0.85)"
+        d={star_path}
+      />
+    }
+  </Column>
+}
+
+view Bead(fullness: F64) {
+  <circle class="bead" r={(2.0 + 7.0 * fullness).round_to(1)}/>
+}
+
+// The heart grows with the dance.
+view Danced(day: Day) {
+  live figures = dance.figures(day.dance?.familiarity else 0).size
+
+  <path class="link" d="M 0 {her_row} V {his_row}"/>
+  <path class="danced" transform="scale({0.75 + 0.13 * F64(@figures)})" d={heart_path}/>
+}
+
+view NearMiss() {
+  <path class="near-miss" d={heart_path}/>
+}
+
+view Apart() {
+  <path class="apart" d="M -3 0 h 6"/>
+}
+
+view Passing() {
+  <path class="passing" d="M 0 -12 V 8 M -5 3 L 0 8 L 5 3"/>
+}
+
+view Dropped() {
+  <path class="dropped" d="M -6 -6 L 6 6 M 6 -6 L -6 6"/>
+}
+
+view Born(text: Str) {
+  <g class="born">
+    <path d={star_path}/>
+    <text y="3.6">{text}</text>
+  </g>
+}
+
+pub view Legend() {
+  <ul class="legend">
+    <Key label="Dance"><path class="danced" transform="scale(1.3)" d={heart_path}/></Key>
+    <Key label="Near miss"><NearMiss/></Key>
+    <Key label="Apart"><Apart/></Key>
+    <Key label="Eggs pass"><Passing/></Key>
+    <Key label="Eggs lost"><Dropped/></Key>
+    <Key label="Birth"><Born text=""/></Key>
+    <Key label="Expected"><circle class="expected" style.--hue={200} r="9"/></Key>
+  </ul>
+}
+
+view Key(label: Str, children: view()) {
+  <li>
+    <svg viewBox="-15 -15 30 30" aria-hidden="true">children()</svg>
+    {label}
+  </li>
+}

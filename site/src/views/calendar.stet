@@ -1,0 +1,90 @@
+// The paired calendar, and the diary of whichever day is picked in it.
+import icons { Icon }
+import ../drawing/marks
+import ../rules/season { Entry, season_days }
+import ../state/keeper
+import ../story
+import ./couple_card { Name }
+import ./lines { Lines }
+
+pub view Calendar() {
+  var picked_day: Int? = none
+  live days_gone = keeper.season.entries.size
+  live shown_day = @picked_day else @days_gone
+
+  // The diary turns to the latest day whenever the date or the tank changes.
+  task turn_page {
+    restart on @days_gone, keeper.tank
+
+    @picked_day = none
+  }
+
+  <section class="calendar" aria-label="Calendar">
+    <header>
+      <h2>"Paired calendar"</h2>
+      <marks.Legend/>
+    </header>
+    <div class="sheet">
+      <div class="names">
+        for couple in keeper.season.couples key couple.her.name {
+          <div>
+            <Name of={couple.her}/>
+            <Name of={couple.him}/>
+          </div>
+        }
+      </div>
+      for entry in keeper.season.entries {
+        <button
+          class="plain day"
+          aria-label="Day {entry.number}"
+          aria-pressed={entry.number == @shown_day}
+          on.click={@picked_day = entry.number}
+        >
+          <Date number={entry.number}/>
+          for i, day in entry.days key i { <marks.PastDay day={day}/> }
+        </button>
+      }
+      for number in @days_gone + 1..=season_days {
+        <div class="day" class.next={number == @days_gone + 1} aria-hidden="true">
+          <Date number={number}/>
+          for couple in keeper.season.couples key couple.her.name {
+            <marks.FutureDay couple={couple} days_ahead={number - @days_gone}/>
+          }
+        </div>
+      }
+    </div>
+    if keeper.season.entries.get(@shown_day - 1) is some(entry) { <Diary entry={entry}/> }
+  </section>
+}
+
+// A day's number, with up to three arrowheads for its tide.
+view Date(number: Int) {
+  live tide = keeper.tank.tide(number)
+
+  <span class="date">
+    "{number}"
+    <span class="tide">
+      {(if @tide > 0 { "›" } else { "‹" }).repeat(@tide.abs().ceil_div(18))}
+    </span>
+  </span>
+}
+
+view Diary(entry: Entry) {
+  <div class="diary">
+    <header>
+      <h3>"Day {entry.number}"</h3>
+      <button class="ghost small" on.click={keeper.rewind(entry.number)}>
+        <Icon name={icons.history}/>
+        "Go back to this morning"
+      </button>
+    </header>
+    <div class="entries">
+      for i, day in entry.days key i {
+        <div>
+          if entry.days.size > 1 { <h4>{story.names(day.after)}</h4> }
+          <Lines lines={story.tell(day)}/>
+        </div>
+      }
+    </div>
+  </div>
+}

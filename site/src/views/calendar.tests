@@ -1,0 +1,79 @@
+import test_tabs { BrowserTab, css }
+import ../helpers { open_tank, pieces }
+import ../rules/layout { Layout }
+import ../rules/samples { arranged, solution }
+
+with test_tabs
+
+// The days whose columns have this mark.
+fn days_with(tab: BrowserTab, mark: Str) -> List<Int> {
+  tab.texts(css(".day:has({mark}) .date")).map(text => text.to_int() else panic("it has a tide"))
+}
+
+test "the expected days draw together as a couple dances" {
+  tab = open_tank(:first_light, solution(:first_light))
+  expect days_with(tab, ".expected.eggs") == [5] and days_with(tab, ".expected.birth") == [7]
+  expect tab.count(css(".diary")) == 0
+  tab.click("Skip a day")
+  expect days_with(tab, ".expected.eggs") == [6] and days_with(tab, ".expected.birth") == [7]
+}
+
+// Five dances of 2, 2, 3, 3 and 5 minutes move her from hour 120 to 135, and him from 168 to 153.
+test "a good week has six dances, and then a birth and new eggs on one morning" {
+  tab = open_tank(:first_light, solution(:first_light))
+  tab.click("Skip a week")
+  expect days_with(tab, ".danced") == [1, 2, 3, 4, 5, 6] and days_with(tab, ".passing") == [7]
+  expect days_with(tab, ".ripe") == [6, 7]
+  expect days_with(tab, ".born") == [7] and tab.texts(css(".day .born text")) == ["60"]
+  expect tab.texts(css(".diary li")) == [
+    "Pip gives birth to 60 young, from 60 eggs.",
+    "They dance for 5 minutes.",
+    "Juno passes 120 eggs to Pip.",
+  ]
+
+  tab.click("Day 6")
+  expect tab.texts(css(".diary li")) == ["They dance for 5 minutes.", "Pip hurries by 5 hours."]
+  tab.click("Skip a day")
+  expect tab.texts(css(".diary h3")) == ["Day 8"]
+}
+
+// Six hungry days take his 60 down through 54, 48, 43, 38 and 34 to 30.
+test "a bare tank's week has a small birth and a lost clutch" {
+  tab = open_tank(:first_light, Layout {})
+  tab.click("Skip a week")
+  expect days_with(tab, ".apart") == [1, 2, 3, 4, 5, 6, 7] and days_with(tab, ".dropped") == [7]
+  expect tab.texts(css(".day .born text")) == ["30"]
+  expect tab.texts(css(".diary li"))[..2] == [
+    "Pip gives birth to 30 young, from 60 eggs.",
+    "Juno's eggs can't wait any longer, and she lets them go.",
+  ]
+}
+
+test "a near miss has its own mark" {
+  tab = open_tank(:first_light, arranged([(340, 320), (460, 320), (690, 320)]))
+  tab.click("Skip a day")
+  expect days_with(tab, ".near-miss") == [1] and days_with(tab, ".danced").is_empty()
+  expect tab.texts(css(".diary li"))[0] == "They just miss each other, by 23 cm."
+}
+
+test "going back to a morning restores its tank, and can be undone" {
+  tab = open_tank(:first_light, Layout {})
+  for _ in 0..2 { tab.click("Skip a day") }
+  tab.press_in(css("#tank"), "enter")
+  tab.click("Skip a day")
+  tab.click("Day 2")
+  tab.click("Go back to this morning")
+  expect tab.is_visible("Day 2 of 28")
+    and pieces(tab).is_empty()
+    and days_with(tab, ".apart") == [1]
+  tab.click("Undo")
+  expect tab.is_visible("Day 4 of 28") and pieces(tab).size == 1
+}
+
+test "every couple has its own rows, and each date shows its tide" {
+  tab = open_tank(:spring_tides, solution(:spring_tides))
+  tab.click("Skip a day")
+  expect tab.texts(css(".names span")) == ["Pearl", "Finn", "Saffron", "Reed"]
+  expect tab.count(css(".day .danced")) == 2
+  expect tab.texts(css(".day:nth-child(5) .tide, .day:nth-child(10) .tide")) == ["›››", "‹"]
+}

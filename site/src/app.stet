@@ -7,6 +7,7 @@ import ./views/calendar { Calendar }
 import ./views/controls { Controls }
 import ./views/couple_card { CoupleCards }
 import ./views/goal { Goal }
+import ./views/performance { Caption }
 import ./views/tank_tabs { TankTabs }
 import ./views/toolbar { Toolbar }
 
@@ -24,6 +25,7 @@ view Page() {
         <section class="stage" aria-label="Tank">
           <Toolbar/>
           <Aquarium/>
+          <Caption/>
           <Controls/>
         </section>
         <div class="sidebar">

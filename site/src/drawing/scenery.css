@@ -1,3 +1,4 @@
+.sunrise { transition: opacity 1.6s }
 .far-rocks { fill: #0a3a55; opacity: 0.6 }
 .far-weed { fill: none; stroke: #0c5260; stroke-width: 5; stroke-linecap: round; opacity: 0.55 }
 .pebble { fill: #3f4a4c; opacity: 0.35 }

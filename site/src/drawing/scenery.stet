@@ -37,7 +37,13 @@ pub view Paints() {
 // `sunrise` goes from 0 to 1, and is how much of the dawn's color is in the water.
 pub view Backdrop(sunrise: F64) {
   <rect width={tank_width} height={tank_height} fill="url(#sea)"/>
-  <rect width={tank_width} height={tank_height} fill="url(#sunrise)" opacity={sunrise}/>
+  <rect
+    width={tank_width}
+    height={tank_height}
+    fill="url(#sunrise)"
+    class="sunrise"
+    style.opacity={sunrise}
+  />
   for ray in 0..7 {
     top = 290 + ray * 62
     foot = -60 + ray * 165

@@ -74,7 +74,9 @@ pub fn snap_at_food(rest: Pose, progress: F64) -> Pose {
 
 // Follows a route from perch to perch, beginning in `rest` and ending at `berth`.
 pub fn swim(route: Route, rest: Pose, berth: Vector, progress: F64) -> Pose {
-  if route.swims() == 0 { return Pose { ..rest, at: rest.at.toward(berth, ease(progress)) } }
+  if route.swims() == 0 {
+    return Pose { ..rest, at: rest.at.toward(berth, ease(progress)) }
+  }
 
   between = route.stops[1..route.swims()].map(stop => Vector.of(stop))
   stops = [rest.at] + between + [berth]

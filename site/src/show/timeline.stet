@@ -25,7 +25,10 @@ pub fn acts(entry: Entry) -> List<(Act, F64)> {
   var planned: List<(Act, F64)> = [(:waking, if has_news { 3.6 } else { 0.7 })]
   planned.push((:seeking, travel_time(days.flat_map(day => [day.her.dawn, day.him.dawn]), 0.9)))
   if figures.is_empty() { planned.push((:longing, 2.0)) }
-  for figure in figures { planned.push((:dancing(figure), 1.4 + 0.7 * F64(figure.minutes))) }
+  for figure in figures {
+    planned.push((:dancing(figure), 1.4 + 0.7 * F64(figure.minutes)))
+  }
+
   if days.any(day => passes_eggs(day)) { planned.push((:passing, 3.0)) }
   planned.push((:foraging, travel_time(days.flat_map(day => [day.her.noon, day.him.noon]), 0.6)))
   planned.push((:feeding, 1.5))
@@ -55,7 +58,8 @@ pub fn caption(day: Day, act: Act) -> Text {
     :seeking => "They set out to find each other."
     :dancing(figure) if figures_of(day).has(figure) => "{figure.title}. {figure.description}"
     :dancing(_) | :longing => story.meeting(day).text
-    :passing | :foraging | :feeding => join(story.outcome(day)) else "Their clocks run on unchanged."
+    :passing | :foraging | :feeding =>
+      join(story.outcome(day)) else "Their clocks run on unchanged."
     :homing => join(story.hardships(day)) else "Well fed, they head for home."
   }
 }

@@ -16,3 +16,5 @@ svg:focus-visible { outline-offset: -2px }
 .handle.selected .ring { stroke-opacity: 0.9 }
 .handle:focus-visible .ring { stroke: var(--gold); stroke-width: 3; stroke-opacity: 1 }
 .bud { fill: #d9ffd0; stroke: #1f7a55; stroke-width: 2 }
+
+.night { fill: #040b26; transition: opacity 1.6s }

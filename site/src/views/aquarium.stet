@@ -1,17 +1,19 @@
 // The tank itself, and the pointer and the keys that arrange it.
-import ../drawing/creature { Creature, Pose }
 import ../drawing/pieces
 import ../drawing/routes { Forecast }
 import ../drawing/scenery
-import ../drawing/vector { Vector }
 import ../rules/layout { Layout, Piece }
 import ../rules/point { Point, tank_height, tank_width }
 import ../rules/tanks { outflows }
 import ../state/arranging
 import ../state/keeper
 import ../state/outlook
+import ../state/playback
+import ./performance
 
 pub view Aquarium() {
+  live light = performance.light(playback.act)
+
   <svg
     id="tank"
     class.dragging={arranging.is_dragging}
@@ -19,34 +21,33 @@ pub view Aquarium() {
     role="group"
     aria-label="The tank. Press Enter to place a piece."
     tabindex="0"
-    on.pointerdown={
-      if event.button == 0 { arranging.press(place_of(event), event.id, slack(event)) }
-    }
+    on.pointerdown={press(event)}
     on.pointermove={arranging.drag(place_of(event), event.id)}
     on.pointerup={arranging.release(event.id)}
     on.pointercancel={arranging.let_go()}
     on.keydown.enter={if event.target_is_self { arranging.place_in_open_water() }}
   >
     <scenery.Paints/>
-    <scenery.Backdrop sunrise={0.7}/>
-    <Furnishings layout={arranging.layout}/>
-    if outlook.forecast is some(entry) {
-      for i, day in entry.days key i {
-        <Forecast day={day} habitat={entry.habitat} is_followed={i == outlook.followed}/>
+    <scenery.Backdrop sunrise={@light.0}/>
+    <Furnishings layout={playback.entry?.layout else arranging.layout}/>
+    <performance.Seahorses/>
+    <rect class="night" width={tank_width} height={tank_height} style.opacity={@light.1}/>
+    if playback.entry is none {
+      if outlook.forecast is some(entry) {
+        for i, day in entry.days key i {
+          <Forecast day={day} habitat={entry.habitat} is_followed={i == outlook.followed}/>
+        }
       }
+      for piece in arranging.layout.pieces { <Handle piece={piece}/> }
     }
-    for i, couple in keeper.season.couples key i {
-      for j, one in [couple.her, couple.him] key j {
-        <Creature
-          hue={one.hue}
-          is_male={j == 1}
-          fullness={0.5}
-          pose={Pose { at: Vector.of(one.perch), facing: if j == 0 { 1.0 } else { -1.0 } }}
-        />
-      }
-    }
-    for piece in arranging.layout.pieces { <Handle piece={piece}/> }
   </svg>
+}
+
+// During a show, a press only ends the show, since the pieces in sight may be an earlier day's.
+fn press(event: PointerEvent) {
+  if event.button != 0 { return }
+  if playback.entry is not none { return playback.stop() }
+  arranging.press(place_of(event), event.id, slack(event))
 }
 
 // An event is in pixels, and the tank may be drawn at any size.

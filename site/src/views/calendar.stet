@@ -3,6 +3,7 @@ import icons { Icon }
 import ../drawing/marks
 import ../rules/season { Entry, season_days }
 import ../state/keeper
+import ../state/playback
 import ../story
 import ./couple_card { Name }
 import ./lines { Lines }
@@ -73,6 +74,10 @@ view Diary(entry: Entry) {
   <div class="diary">
     <header>
       <h3>"Day {entry.number}"</h3>
+      <button class="ghost small" on.click={playback.replay(entry)}>
+        <Icon name={icons.play}/>
+        "Watch again"
+      </button>
       <button class="ghost small" on.click={keeper.rewind(entry.number)}>
         <Icon name={icons.history}/>
         "Go back to this morning"

@@ -1,5 +1,17 @@
-.controls { display: flex; flex-wrap: wrap; align-items: center; gap: 8px; padding: 10px 14px }
+.controls { display: flex; flex-wrap: wrap; align-items: center; gap: 8px; padding: 8px 14px }
 
-.date { display: flex; flex-wrap: wrap; align-items: baseline; gap: 0 12px; margin-right: auto }
-.date h2 { font-size: 1.35rem }
-.date small, .date p { color: var(--mist); font-size: 0.9rem }
+.date { margin-right: auto; line-height: 1.2 }
+.date h2 { font-size: 1.3rem; line-height: 1.1 }
+.date small, .date p { color: var(--mist); font-size: 0.85rem }
+
+.options { display: flex; gap: 14px; margin-right: 8px }
+.options label { color: var(--mist); font-size: 0.9rem; font-weight: 400 }
+
+/* Its width is fixed, so that the row stays still when its words change. */
+.watch { min-width: 11em }
+
+@media (max-width: 600px) {
+  .watch { flex-basis: 100% }
+  button:not(.icon) { flex-grow: 1 }
+  .options { margin: 0 }
+}

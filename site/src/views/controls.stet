@@ -2,26 +2,51 @@
 import icons { Icon }
 import ../rules/season { season_days }
 import ../state/keeper
+import ../state/playback
 
 pub view Controls() {
-  live next_day = keeper.season.entries.size + 1
+  live is_watching = playback.entry is not none
+  live is_over = keeper.season.is_over()
+  live day = playback.entry?.number else (keeper.season.entries.size + 1)
 
   <div class="controls">
     <div class="date">
-      if keeper.season.is_over() {
+      if @day > season_days {
         <h2>"The season is over"</h2>
       } else {
-        <h2>"Day {@next_day} " <small>"of {season_days}"</small></h2>
-        <p>{describe_tide(keeper.tank.tide(@next_day))}</p>
+        <h2>"Day {@day} " <small>"of {season_days}"</small></h2>
+        <p>{describe_tide(keeper.tank.tide(@day))}</p>
       }
     </div>
-    <button disabled={keeper.season.is_over()} on.click={keeper.pass_days(1)}>"Skip a day"</button>
-    <button disabled={keeper.season.is_over()} on.click={keeper.pass_days(7)}>"Skip a week"</button>
+    <div class="options">
+      <label>
+        <input
+          type="checkbox"
+          checked={playback.keeps_going}
+          on.change={playback.set_keeps_going(checked)}
+        />
+        "Keep going"
+      </label>
+      <label>
+        <input type="checkbox" checked={playback.is_fast} on.change={playback.set_fast(checked)}/>
+        "Fast"
+      </label>
+    </div>
+    <button
+      class="primary watch"
+      disabled={@is_over and not @is_watching}
+      on.click={playback.toggle()}
+    >
+      <Icon name={if @is_watching { icons.square } else { icons.play }}/>
+      if @is_watching { "Stop watching" } else { "Watch the dawn" }
+    </button>
+    <button disabled={@is_over} on.click={keeper.pass_days(1)}>"Skip a day"</button>
+    <button disabled={@is_over} on.click={keeper.pass_days(7)}>"Skip a week"</button>
     <button
       class="ghost icon"
       aria-label="Start the season again"
       data-tip="Start the season again"
-      disabled={@next_day == 1}
+      disabled={keeper.season.entries.is_empty()}
       on.click={keeper.start_again()}
     >
       <Icon name={icons.rotate_ccw}/>

@@ -1,0 +1,11 @@
+.caption { min-height: 2.9em; padding: 8px 14px 0; font: italic 1rem / 1.2 var(--font-heading); text-align: center }
+
+@media (min-width: 1100px), (760px <= width < 960px) {
+  .caption {
+    position: absolute;
+    inset: 50px 0 auto;
+    font-size: 1.3rem;
+    text-shadow: 0 1px 3px rgb(6 24 38 / 0.9), 0 0 18px rgb(6 24 38 / 0.8);
+    pointer-events: none;
+  }
+}

@@ -1,0 +1,45 @@
+// The living part of the tank: the seahorses, at rest or in a show, and the words that go with
+// them.
+import ../drawing/creature { Creature }
+import ../show/cast { Actor }
+import ../show/timeline { Act }
+import ../state/arranging
+import ../state/keeper
+import ../state/outlook
+import ../state/playback
+
+live actors: List<Actor> = match (playback.entry, playback.cue) {
+  (some(entry), some(cue)) => cast.on_cue(entry, cue)
+  else => cast.at_rest(keeper.season.couples)
+}
+
+pub view Seahorses() {
+  for actor in @actors {
+    <Creature hue={actor.hue} is_male={actor.is_male} fullness={actor.fullness} pose={actor.pose}/>
+  }
+}
+
+// How much of the dawn's color, and of the night's darkness, is in the water.
+pub table light(act: Act?) -> (F64, F64) {
+  none                              => (0.7, 0.0)
+  some(:foraging) or some(:feeding) => (0.0, 0.0)
+  some(:homing)                     => (0.0, 0.5)
+  else                              => (1.0, 0.0)
+}
+
+pub view Caption() {
+  <p class="caption" role="status">{caption()}</p>
+}
+
+fn caption() -> Text {
+  if playback.entry is some(entry) and playback.act is some(act) {
+    return timeline.caption(entry.days.get(outlook.followed) else return "", act)
+  }
+
+  is_untouched = arranging.layout.pieces.is_empty() and keeper.season.entries.is_empty()
+  if is_untouched {
+    "Each ring shows how far one swim goes. Plant grass just inside it."
+  } else {
+    ""
+  }
+}

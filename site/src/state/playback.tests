@@ -90,3 +90,17 @@ test "watching a day again shows its own tank, and lets no time pass" {
   expect tab.count(css(".grass")) == 1 and tab.is_visible("Day 2 of 28")
   expect tab.is_visible("Watch the dawn")
 }
+
+test "newborns are seen at a birth, and eggs when they pass" {
+  tab = open_tank(:first_light, solution(:first_light))
+  tab.set_frame_rate(5)
+  expect tab.count(css(".fry")) == 0
+  tab.click("Skip a week")
+  tab.click("Watch again")
+  wait(2s)
+  expect caption(tab) == "Pip gives birth to 60 young, from 60 eggs."
+  expect tab.count(css(".speck .fry")) == 15 and tab.count(css(".nursery .fry")) == 4
+  expect tab.count(css(".speck .egg")) == 0
+  wait(13s)
+  expect caption(tab) == "Juno passes 120 eggs to Pip." and tab.count(css(".speck .egg")) == 16
+}

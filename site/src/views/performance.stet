@@ -1,7 +1,9 @@
 // The living part of the tank: the seahorses, at rest or in a show, and the words that go with
 // them.
 import ../drawing/creature { Creature }
+import ../drawing/small_fry
 import ../show/cast { Actor }
+import ../show/specks
 import ../show/timeline { Act }
 import ../state/arranging
 import ../state/keeper
@@ -14,8 +16,12 @@ live actors: List<Actor> = match (playback.entry, playback.cue) {
 }
 
 pub view Seahorses() {
+  <small_fry.Nursery young={keeper.season.young_born()}/>
   for actor in @actors {
     <Creature hue={actor.hue} is_male={actor.is_male} fullness={actor.fullness} pose={actor.pose}/>
+  }
+  if playback.entry is some(entry) and playback.cue is some(cue) {
+    <small_fry.Specks specks={specks.on_cue(entry, cue)}/>
   }
 }
 

@@ -18,7 +18,7 @@ pub data Pose {
 // `fullness` goes from 0 to 1 as her eggs ripen, or as his brood grows.
 pub view Creature(hue: Int, is_male: Bool, fullness: F64, pose: Pose) {
   // A seahorse is thin from the front, but it never vanishes.
-  live width = size * max(pose.facing.abs(), 0.22).copysign(pose.facing)
+  live width = size * max(pose.facing.abs(), 0.35).copysign(pose.facing)
 
   <g
     class="creature"

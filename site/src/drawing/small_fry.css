@@ -1,4 +1,4 @@
-.fry { fill: none; stroke: #ffefc9; stroke-width: 2.4; stroke-linecap: round; stroke-linejoin: round }
+.fry { fill: #ffefc9 }
 .egg { fill: #ff9d2e; stroke: #fff3d6; stroke-width: 0.8 }
 .sparkle { fill: #fff3c9 }
 .nursery { opacity: 0.6 }

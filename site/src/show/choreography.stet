@@ -35,7 +35,7 @@ pub fn perform(figure: Figure, rest: Pose, progress: F64) -> Pose {
       Pose { ..rest, at: rest.at.moved(0.0, -12.0 * point), nod: -58.0 * point, lean: -8.0 * point }
     }
     :rise => {
-      height = min(170.0, rest.at.y - 130.0)
+      height = (rest.at.y - 200.0).clamp(35.0, 85.0)
       Pose { ..rest, at: rest.at.moved(0.0, -height * lift), facing: wheeling, nod: -28.0 * lift }
     }
   }

@@ -104,3 +104,11 @@ test "newborns are seen at a birth, and eggs when they pass" {
   wait(13s)
   expect caption(tab) == "Juno passes 120 eggs to Pip." and tab.count(css(".speck .egg")) == 16
 }
+
+test "the camera closes in on a dance, and draws back after it" {
+  tab = watching()
+  wait(4s)
+  expect tab.attribute(css(".camera"), "style") == "--view: translate(-280px, -50px) scale(1.5);"
+  wait(3s)
+  expect tab.attribute(css(".camera"), "style") == "--view: translate(0px, 0px) scale(1);"
+}

@@ -28,9 +28,11 @@ pub view Aquarium() {
     on.keydown.enter={if event.target_is_self { arranging.place_in_open_water() }}
   >
     <scenery.Paints/>
-    <scenery.Backdrop sunrise={@light.0}/>
-    <Furnishings layout={playback.entry?.layout else arranging.layout}/>
-    <performance.Seahorses/>
+    <performance.Camera>
+      <scenery.Backdrop sunrise={@light.0}/>
+      <Furnishings layout={playback.entry?.layout else arranging.layout}/>
+      <performance.Seahorses/>
+    </performance.Camera>
     <rect class="night" width={tank_width} height={tank_height} style.opacity={@light.1}/>
     if playback.entry is none {
       if outlook.forecast is some(entry) {

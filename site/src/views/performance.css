@@ -9,3 +9,7 @@
     pointer-events: none;
   }
 }
+
+@media (prefers-reduced-motion: no-preference) {
+  .camera { transform: var(--view); transition: transform 1.1s ease-in-out }
+}

@@ -2,6 +2,8 @@
 // them.
 import ../drawing/creature { Creature }
 import ../drawing/small_fry
+import ../drawing/vector { Vector }
+import ../rules/point { tank_height, tank_width }
 import ../show/cast { Actor }
 import ../show/specks
 import ../show/timeline { Act }
@@ -31,6 +33,25 @@ pub table light(act: Act?) -> (F64, F64) {
   some(:foraging) or some(:feeding) => (0.0, 0.0)
   some(:homing)                     => (0.0, 0.5)
   else                              => (1.0, 0.0)
+}
+
+const close_up = 1.5
+
+// The camera closes in on the couple that's followed while they dance, but never leaves the tank.
+pub view Camera(children: view()) {
+  live subject = dancers()
+  live zoom = if @subject is none { 1.0 } else { close_up }
+  live x = (500.0 - @zoom * (@subject?.x else 0.0)).clamp(F64(tank_width) * (1.0 - @zoom), 0.0)
+  live y = (400.0 - @zoom * (@subject?.y else 0.0)).clamp(F64(tank_height) * (1.0 - @zoom), 0.0)
+
+  <g class="camera" style.--view="translate({@x}px, {@y}px) scale({@zoom})">children()</g>
+}
+
+fn dancers() -> Vector? {
+  entry = try playback.entry
+  day = try entry.days.get(outlook.followed)
+  is_dancing = day.dance is not none and playback.act is some(:dancing(_) | :passing)
+  if is_dancing { cast.pose_at(entry, outlook.followed, false, :morning).at } else { none }
 }
 
 pub view Caption() {

@@ -73,6 +73,12 @@ fn who(her: Seahorse, includes_her: Bool, him: Seahorse, includes_him: Bool) -> 
   }
 }
 
+pub fn reaches(day: Day) -> Text {
+  (her, him) = (day.after.her.name, day.after.him.name)
+  load = if day.is_he_heavy { " He's heavy with young." } else { "" }
+  "In still water, {her} swims {day.her.reach / 10} cm at a time, and {him} {day.him.reach / 10}.{load}"
+}
+
 pub fn timing(cycle: Cycle) -> Text {
   hours = cycle.lead().abs().with_noun("hour", "hours")
   if cycle.lead().abs() <= 1 { return "Their clocks are in step." }

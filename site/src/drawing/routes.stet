@@ -16,7 +16,7 @@ pub view Forecast(day: Day, habitat: Habitat, is_followed: Bool) {
     for (one, outing) in [(day.after.her, day.her), (day.after.him, day.him)] key one.name {
       <g style.--hue={one.hue}>
         <path class="route" d={arches(outing.dawn)}/>
-        if is_followed and stuck_at(day, one, outing) is some(perch) {
+        if is_followed and stuck_at(day, one, outing, habitat) is some(perch) {
           <path class="reach" d={polygon(reach_outline(habitat, perch, outing.reach))}/>
         }
       </g>
@@ -46,9 +46,10 @@ view Tag(at: Vector, text: Str, is_good: Bool = false) {
   </g>
 }
 
-// The perch where a seahorse gives up, short of its partner or else of its home.
-fn stuck_at(day: Day, one: Seahorse, outing: Outing) -> Point? {
+// The perch where a seahorse gives up, short of its partner, its food or its home.
+fn stuck_at(day: Day, one: Seahorse, outing: Outing, habitat: Habitat) -> Point? {
   if day.dance is none { return outing.dawn.end() }
+  if not outing.has_eaten and not habitat.feeders.is_empty() { return outing.noon.end() }
   if one.is_home() { none } else { one.perch }
 }
 

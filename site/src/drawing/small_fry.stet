@@ -2,9 +2,10 @@
 import ../show/specks { Speck }
 import ./vector { scatter }
 
-const fry_path = "M 7 -7 L 1 -9.5 L 0 -12 L -1.5 -10 Q -5.5 -9.5 -4.5 -4.5 L -4.2 -1.5 L -7 -1 L -6.5 2.5"
-  + " L -3.8 2 Q -5 11 0.5 11 Q 4.5 10 2.5 6.5 Q 2.5 9.5 0.3 9.3 Q -3 8.5 -1 3.5 Q 4 -0.5 -1 -5"
-  + " Q 2 -6 6.5 -5.3 Z"
+const fry_path =
+  "M 7 -7 L 1 -9.5 L 0 -12 L -1.5 -10 Q -5.5 -9.5 -4.5 -4.5 L -4.2 -1.5 L -7 -1 L -6.5 2.5"
+    + " L -3.8 2 Q -5 11 0.5 11 Q 4.5 10 2.5 6.5 Q 2.5 9.5 0.3 9.3 Q -3 8.5 -1 3.5 Q 4 -0.5 -1 -5"
+    + " Q 2 -6 6.5 -5.3 Z"
 
 // The nursery shows one fry for every this many young.
 const young_per_fry = 15

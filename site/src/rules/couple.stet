@@ -17,7 +17,14 @@ pub data Couple { her: Seahorse, him: Seahorse, cycle: Cycle, familiarity: Size 
 pub data Dance { familiarity: Size, exchange: Exchange }
 
 // All that happened to a couple in one day, and how it left them.
-pub data Day { night: Night, her: Outing, him: Outing, dance: Dance?, after: Couple }
+pub data Day {
+  night: Night,
+  is_he_heavy: Bool,
+  her: Outing,
+  him: Outing,
+  dance: Dance?,
+  after: Couple,
+}
 
 pub type Meeting = danced | near_miss | apart
 
@@ -27,8 +34,6 @@ pub fn Day.meeting(self) -> Meeting {
 }
 
 pub fn Day.gap_in_centimeters(self) -> Int { @her.dawn.end().centimeters_to(@him.dawn.end()) }
-
-pub fn Couple.is_he_heavy(self) -> Bool { 0 < @cycle.free_in() <= heavy_hours }
 
 // A well-fed female lays more.
 pub fn Couple.clutch(self) -> Eggs { 60 + 20 * @her.energy }
@@ -54,15 +59,15 @@ pub fn Couple.live_day(self, habitat: Habitat) -> Day {
 
   var couple = self
   night = couple.cycle.pass_night()
-  her_reach = @her.reach()
-  his_reach = @him.reach(is_heavy: couple.is_he_heavy())
+  is_he_heavy = 0 < couple.cycle.free_in() <= heavy_hours
+  (her_reach, his_reach) = (@her.reach(), @him.reach(is_heavy: is_he_heavy))
   (her_dawn, his_dawn) = @seek_each_other(habitat, her_reach, his_reach)
   dance = if her_dawn.end() == his_dawn.end() { some(couple.dance_together()) } else { none }
 
   her = couple.her.finish_day(her_dawn, habitat, her_reach)
   him = couple.him.finish_day(his_dawn, habitat, his_reach)
   if not him.has_eaten or not couple.him.is_home() { couple.cycle.neglect_brood() }
-  Day { night, her, him, dance, after: couple }
+  Day { night, is_he_heavy, her, him, dance, after: couple }
 }
 
 // They take turns, so that they can't swim past each other.

@@ -18,7 +18,8 @@ h4 { margin: 0 0 3px; color: var(--mist); font: 600 0.72rem var(--font-sans); le
 .clock b { font-variant-numeric: tabular-nums }
 .track { height: 6px; margin-top: 2px; border-radius: 3px; background: var(--deep) }
 .track div { height: 100%; border-radius: 3px; background: hsl(var(--hue) 75% 64%); transition: width 0.5s }
-.timing { color: var(--mist) }
+.reaches { margin-top: 6px; font-size: 0.85rem; line-height: 1.35 }
+.timing, .reaches { color: var(--mist) }
 
 .figures { display: grid; grid-template-columns: repeat(3, 1fr); gap: 4px; margin: 0; padding: 0; list-style: none }
 .figures li { margin: 0; padding: 1px 0; border: 1px dashed #35566f; border-radius: 99px; color: var(--mist); font-size: 0.78rem; text-align: center }

@@ -5,11 +5,14 @@ import ../rules/dance { Figure }
 import ../rules/seahorse { Seahorse }
 import ../state/keeper
 import ../state/outlook
+import ../state/playback
 import ../story
 import ./lines { Lines }
 
 // The couple that's followed is shown in full. Any others get a line each, and can be chosen.
 pub view CoupleCards() {
+  live shown = if playback.entry is none { outlook.forecast } else { playback.entry }
+
   for position, couple in keeper.season.couples key couple.her.name {
     is_followed = position == outlook.followed
     <section class="couple" class.followed={is_followed} aria-label={story.names(couple)}>
@@ -24,12 +27,14 @@ pub view CoupleCards() {
         <Clocks couple={couple}/>
         <Figures familiarity={couple.familiarity}/>
       }
-      if outlook.forecast is some(entry) {
-        day = entry.days[position]
+      if @shown is some(entry) and entry.days.get(position) is some(day) {
         <div class="forecast">
           if is_followed {
-            <h4>"Forecast for day {entry.number}"</h4>
+            <h4>
+              if playback.entry is none { "Forecast for day" } else { "Day" } " {entry.number}"
+            </h4>
             <Lines lines={story.tell(day)}/>
+            <p class="reaches">{story.reaches(day)}</p>
           } else {
             <Lines lines={[story.meeting(day)] + story.hardships(day)}/>
           }

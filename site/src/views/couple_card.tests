@@ -48,3 +48,21 @@ test "choosing another couple shows their clocks, and their forecast in the tank
   expect tab.texts(css(".timing")) == ["His pouch is 48 hours ahead."]
   expect tab.texts(css(".tag")) == ["69 cm apart"]
 }
+
+test "the forecast says when he's too heavy to reach the feeder, and shows how far he gets" {
+  // The last gap is 171 wide. His reach is 190 when he's well fed, and 170 when he's heavy too.
+  tab = open_tank(:first_light, arranged([(340, 320), (520, 300), (690, 320)], [(500, 220)]))
+  expect tab.texts(css(".reaches")) == ["In still water, Juno swims 19 cm at a time, and Pip 18."]
+  for _ in 0..3 { tab.click("Skip a day") }
+  expect tab.texts(css(".reaches"))
+    == ["In still water, Juno swims 20 cm at a time, and Pip 17. He's heavy with young."]
+  expect tab.texts(css(".forecast .mood-sad")) == ["Pip can't reach food."]
+  expect tab.count(css(".reach")) == 1
+}
+
+test "while a day is watched, the card tells that day" {
+  tab = open_tank(:first_light, solution(:first_light))
+  expect tab.texts(css(".forecast h4")) == ["Forecast for day 1"]
+  tab.click("Watch the dawn")
+  expect tab.texts(css(".forecast h4")) == ["Day 1"]
+}

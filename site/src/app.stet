@@ -1,31 +1,43 @@
 // The Seahorses' Morning Dance. This file lays out the page.
+import icons { Icon }
 import widgets/tabs
 import widgets/toasts
 import widgets/tooltips
+import ./state/commands
+import ./state/keeper
+import ./state/playback
 import ./views/aquarium { Aquarium }
 import ./views/calendar { Calendar }
 import ./views/controls { Controls }
 import ./views/couple_card { CoupleCards }
+import ./views/ending { Ending }
 import ./views/goal { Goal }
+import ./views/help { Help }
 import ./views/performance { Caption }
 import ./views/tank_tabs { TankTabs }
 import ./views/toolbar { Toolbar }
 
 view Page() {
-  <div class="page dark">
+  var shows_help = false
+
+  <div class="page dark" on.keydown={commands.press(event)}>
     <header>
       <hgroup>
         <h1>"The Seahorses’ " <em>"Morning Dance"</em></h1>
         <p>"Help them meet each dawn, so her eggs are ripe when his pouch comes free."</p>
       </hgroup>
       <TankTabs/>
+      <button class="ghost small" on.click={@shows_help = true}>
+        <Icon name={icons.info}/>
+        "How it works"
+      </button>
     </header>
     <main>
       <tabs.Panel id="tanks" class="room">
         <section class="stage" aria-label="Tank">
           <Toolbar/>
           <Aquarium/>
-          <Caption/>
+          if keeper.season.is_over() and playback.entry is none { <Ending/> } else { <Caption/> }
           <Controls/>
         </section>
         <div class="sidebar">
@@ -35,6 +47,7 @@ view Page() {
         <Calendar/>
       </tabs.Panel>
     </main>
+    if @shows_help { <Help on.close={@shows_help = false}/> }
     <toasts.ToastList/>
     <tooltips.Tooltips/>
   </div>

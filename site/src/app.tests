@@ -60,3 +60,52 @@ test "a drag ends if another tab changes the tank under it" {
   first.pointer_up()
   expect pieces(first).is_empty() and first.is_visible("Day 2 of 28")
 }
+
+test "the season ends with its totals, and a way on" {
+  tab = open_tank(:spring_tides, solution(:spring_tides))
+  for _ in 0..4 { tab.click("Skip a week") }
+  expect tab.texts(css(".summary")) == ["600 young were born, after 56 of 56 possible dances."]
+  expect tab.count(css(".won")) == 3
+  tab.click("On to The Lagoon")
+  expect tab.count(css(".creature")) == 6 and tab.count(css(".ending")) == 0
+}
+
+test "a season with no dances says what a star would take" {
+  tab = open_tab("/")
+  for _ in 0..4 { tab.click("Skip a week") }
+  expect tab.texts(css(".summary"))
+    == ["30 young were born, after 0 of 28 possible dances. The next star takes 100."]
+  tab.click("Try again")
+  expect tab.is_visible("Day 1 of 28")
+}
+
+test "the shortcuts choose, turn, remove, undo and watch" {
+  tab = open_tab("/")
+  tab.press("2")
+  tab.press_in(css("#tank"), "enter")
+  tab.press("t")
+  tab.press(each("delete", "backspace"))
+  expect pieces(tab).is_empty() and tab.is_focused(css("#tank"))
+  tab.press("ctrl+z")
+  expect pieces(tab) == ["Current to the left, 50 cm across and 30 cm down"]
+  tab.press("w")
+  expect tab.is_visible("Stop watching")
+}
+
+test "Escape, or Delete, in the middle of placing a piece leaves nothing behind" {
+  tab = open_tab("/")
+  point(tab, 300, 300)
+  tab.pointer_down()
+  tab.press(each("escape", "delete"))
+  tab.pointer_up()
+  expect pieces(tab).is_empty() and tab.is_disabled("Undo")
+}
+
+test "keys do nothing to the tank while the help is open" {
+  tab = open_tab("/")
+  tab.click("How it works")
+  expect tab.has_text(css("dialog"), "one of your currents is worth 4.5 cm")
+  tab.press("w")
+  tab.click("Close")
+  expect tab.count(css("dialog")) == 0 and tab.is_visible("Watch the dawn")
+}

@@ -112,6 +112,7 @@ pub fn remove() {
   piece = @selected else return
   keeper.revise(plan => plan.remove(keeper.season, piece)) catch refusal { return explain(refusal) }
   let_go()
+  Window.focus("tank")
 }
 
 fn put(piece: Piece) {

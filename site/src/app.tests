@@ -109,3 +109,22 @@ test "keys do nothing to the tank while the help is open" {
   tab.click("Close")
   expect tab.count(css("dialog")) == 0 and tab.is_visible("Watch the dawn")
 }
+
+test "a newcomer who follows the captions gets three stars" {
+  tab = open_tab("/")
+  expect tab.has_text(css(".caption"), "Press inside one to plant grass.")
+  press_at(tab, 320, 330)
+  expect tab.has_text(css(".caption"), "Lead them on from perch to perch.")
+  for x in [690, 450, 570] { press_at(tab, x, 320) }
+  expect tab.has_text(css(".caption"), "Now hang a feeder")
+  tab.click("Feeder, 1 left")
+  press_at(tab, 100, 180)
+  expect tab.texts(css(".caption")) == ["Juno and Pip can't reach food."]
+  tab.click("Remove")
+  press_at(tab, 510, 250)
+  expect tab.texts(css(".caption")) == ["All is ready. Watch the dawn."]
+  tab.click("Skip a week")
+  expect tab.texts(css(".caption")) == ["Next dawn: They dance for 6 minutes."]
+  for _ in 0..3 { tab.click("Skip a week") }
+  expect tab.is_visible("Perfectly in step")
+}

@@ -12,6 +12,11 @@ pub fn names(couple: Couple) -> Text { "{couple.her.name} & {couple.him.name}" }
 
 pub fn tell(day: Day) -> List<Line> { waking(day) + [meeting(day)] + outcome(day) + hardships(day) }
 
+// Runs some lines together, and is none if there aren't any.
+pub fn join(lines: [Line]) -> Text? {
+  if lines.is_empty() { none } else { lines.map(line => line.text).join(" ") }
+}
+
 pub fn waking(day: Day) -> List<Line> {
   var lines = List<Line>()
   if day.night.birth is some(birth) {

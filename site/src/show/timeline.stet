@@ -54,16 +54,12 @@ pub fn cue_at(planned: [(Act, F64)], seconds: F64) -> Cue? {
 // What to say about one couple during an act.
 pub fn caption(day: Day, act: Act) -> Text {
   match act {
-    :waking => join(story.waking(day)) else "The lamps come up."
+    :waking => story.join(story.waking(day)) else "The lamps come up."
     :seeking => "They set out to find each other."
     :dancing(figure) if figures_of(day).has(figure) => "{figure.title}. {figure.description}"
     :dancing(_) | :longing => story.meeting(day).text
     :passing | :foraging | :feeding =>
-      join(story.outcome(day)) else "Their clocks run on unchanged."
-    :homing => join(story.hardships(day)) else "Well fed, they head for home."
+      story.join(story.outcome(day)) else "Their clocks run on unchanged."
+    :homing => story.join(story.hardships(day)) else "Well fed, they head for home."
   }
-}
-
-fn join(lines: [story.Line]) -> Text? {
-  if lines.is_empty() { none } else { lines.map(line => line.text).join(" ") }
 }

@@ -3,6 +3,7 @@
 import ../drawing/creature { Creature }
 import ../drawing/small_fry
 import ../drawing/vector { Vector }
+import ../rules/couple { Day }
 import ../rules/point { tank_height, tank_width }
 import ../show/cast { Actor }
 import ../show/specks
@@ -11,6 +12,7 @@ import ../state/arranging
 import ../state/keeper
 import ../state/outlook
 import ../state/playback
+import ../story
 
 live actors: List<Actor> = match (playback.entry, playback.cue) {
   (some(entry), some(cue)) => cast.on_cue(entry, cue)
@@ -63,10 +65,19 @@ fn caption() -> Text {
     return timeline.caption(entry.days.get(outlook.followed) else return "", act)
   }
 
-  is_untouched = arranging.layout.pieces.is_empty() and keeper.season.entries.is_empty()
-  if is_untouched {
-    "Each ring shows how far one swim goes. Plant grass just inside it."
+  day = outlook.forecast?.days.get(outlook.followed) else return ""
+  if keeper.season.entries.is_empty() { coaching(day) } else { "Next dawn: {story.meeting(day).text}" }
+}
+
+// Before a season's first dawn, this suggests the next thing to do.
+fn coaching(day: Day) -> Text {
+  if arranging.layout.pieces.is_empty() {
+    "Each ring is as far as one swim goes. Press inside one to plant grass."
+  } else if day.dance is none {
+    "Lead them on from perch to perch. You can drag what you've placed."
+  } else if arranging.layout.of_kind(:feeder).is_empty() {
+    "They'll meet! Now hang a feeder close to a perch on their way."
   } else {
-    ""
+    story.join(story.hardships(day)) else "All is ready. Watch the dawn."
   }
 }

@@ -14,6 +14,8 @@
   --leaf: #8fe0a6;
 
   --background: var(--deep);
+  --foreground: var(--foam);
+  --primary-text: var(--gold);
   --card: var(--panel);
   --popover: #12304a;
   --secondary: #1b3b56;

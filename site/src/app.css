@@ -9,9 +9,19 @@ hgroup p { margin: 0; color: var(--mist); font-size: 0.9rem }
 .stage { position: relative; border-radius: 14px; background: var(--panel) }
 
 .room { display: grid; grid-template-columns: minmax(0, 1fr); gap: 12px; margin: 0; padding: 0 }
-.sidebar { display: flex; flex-direction: column; gap: 8px }
+.sidebar { display: grid; grid-template-columns: repeat(auto-fit, minmax(300px, 1fr)); align-items: start; gap: 8px }
 
-@media (min-width: 960px) {
+@media (min-width: 1100px) {
   .room { grid-template-columns: minmax(0, 1fr) 320px; grid-template-rows: auto 1fr; align-items: start }
   .sidebar { grid-area: 1 / 2 / span 2 }
+}
+
+@media (width < 1100px) {
+  hgroup { flex: 1 }
+  header :global([role="tablist"]) { order: 1; flex-basis: 100%; min-width: 0; overflow-x: auto }
+}
+
+@media (max-width: 600px) {
+  header :global([role="tablist"]) { justify-content: space-between; gap: 8px }
+  header :global([role="tab"]) { font-size: 0.88rem }
 }

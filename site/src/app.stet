@@ -27,9 +27,9 @@ view Page() {
         <p>"Help them meet each dawn, so her eggs are ripe when his pouch comes free."</p>
       </hgroup>
       <TankTabs/>
-      <button class="ghost small" on.click={@shows_help = true}>
+      <button class="ghost small" aria-label="How it works" on.click={@shows_help = true}>
         <Icon name={icons.info}/>
-        "How it works"
+        <span class="wide-only">"How it works"</span>
       </button>
     </header>
     <main>

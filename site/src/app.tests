@@ -128,3 +128,21 @@ test "a newcomer who follows the captions gets three stars" {
   for _ in 0..3 { tab.click("Skip a week") }
   expect tab.is_visible("Perfectly in step")
 }
+
+test "the page fits any window, and selecting a piece never shifts the tank" {
+  tab = open_tank(:lagoon, arranged([], [], [(500, 300)]))
+  tab.resize(each(340, 520, 760, 1100), 900)
+  before = tab.bounding_box(css("#tank"))
+  press_at(tab, 500, 300)
+  expect tab.is_visible("Turn around") and tab.bounding_box(css("#tank")) == before
+  tab.click("Skip a week")
+  expect not tab.overflows_horizontally(css("html"))
+}
+
+test "a phone's calendar scrolls to the latest day" {
+  tab = open_tab("/")
+  tab.resize(390, 800)
+  for _ in 0..3 { tab.click("Skip a week") }
+  latest = tab.bounding_box(css("button.day:last-of-type"))
+  expect 60.0 < latest.x and latest.x + latest.width < 390.0
+}

@@ -22,3 +22,10 @@
 .tag text { fill: var(--foam); font-size: 14px; font-weight: 600; text-anchor: middle }
 .tag.good rect { fill: var(--gold) }
 .tag.good text { fill: var(--deep) }
+
+/* The tank is drawn small on a phone, so its words have to be larger. */
+@media (max-width: 600px) {
+  .tag > * { scale: 1.9 }
+  .route { stroke-width: 6; stroke-dasharray: 0 14 }
+  .reach { stroke-width: 3 }
+}

@@ -1,7 +1,7 @@
 // Draws a couple's forecast over the tank: their routes, how the dawn ends, and who gets stuck.
 import math { tau }
 import ../rules/couple { Day }
-import ../rules/point { Across, Down, Point }
+import ../rules/point { Across, Down, Point, tank_height, tank_width }
 import ../rules/seahorse { Outing, Seahorse }
 import ../rules/swimming { Habitat, Reach, Route }
 import ../rules/water { max_flow }
@@ -29,7 +29,7 @@ pub view Forecast(day: Day, habitat: Habitat, is_followed: Bool) {
         <Tag at={@hers.moved(0.0, -52.0)} text="They'll dance here" is_good/>
       }
       for one in [day.after.her, day.after.him].filter(one => not one.is_home()) key one.name {
-        below = if one.name == day.after.her.name { 36.0 } else { 64.0 }
+        below = if one.name == day.after.her.name { 36.0 } else { 76.0 }
         <Tag at={Vector.of(one.perch).moved(0.0, below)} text="{one.name} will be stranded"/>
       }
     }
@@ -38,9 +38,12 @@ pub view Forecast(day: Day, habitat: Habitat, is_followed: Bool) {
 
 view Tag(at: Vector, text: Str, is_good: Bool = false) {
   live width = 24.0 + 7.4 * F64(text.size)
-  live x = at.x.clamp(@width / 2.0, 1000.0 - @width / 2.0)
 
-  <g class="tag" class.good={is_good} transform="translate({@x} {at.y})">
+  // The margin leaves room for a phone, which draws a tag at nearly twice the size.
+  live x = at.x.clamp(0.95 * @width, F64(tank_width) - 0.95 * @width)
+  live y = min(at.y, F64(tank_height) - 24.0)
+
+  <g class="tag" class.good={is_good} transform="translate({@x} {@y})">
     <rect x={-@width / 2.0} y="-13" width={@width} height="26" rx="13"/>
     <text y="5">{text}</text>
   </g>

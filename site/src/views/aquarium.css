@@ -1,11 +1,12 @@
 svg {
   display: block;
   width: 100%;
-  border-radius: 14px 14px 0 0;
   cursor: crosshair;
   touch-action: none;
   user-select: none;
 }
+
+@media (min-width: 760px) { svg { border-radius: 14px 14px 0 0 } }
 
 svg:focus-visible { outline-offset: -2px }
 .dragging, .dragging .handle { cursor: grabbing }

@@ -35,12 +35,12 @@ pub view Aquarium() {
     </performance.Camera>
     <rect class="night" width={tank_width} height={tank_height} style.opacity={@light.1}/>
     if playback.entry is none {
+      for piece in arranging.layout.pieces { <Handle piece={piece}/> }
       if outlook.forecast is some(entry) {
         for i, day in entry.days key i {
           <Forecast day={day} habitat={entry.habitat} is_followed={i == outlook.followed}/>
         }
       }
-      for piece in arranging.layout.pieces { <Handle piece={piece}/> }
     }
   </svg>
 }

@@ -4,7 +4,7 @@ header { display: flex; flex-wrap: wrap; align-items: center; gap: 4px 8px }
 h2, h3 { margin-right: auto; font-size: 1.2rem }
 h4 { margin: 0; color: var(--mist); font: 600 0.85rem var(--font-sans) }
 
-.sheet { display: grid; grid-template-columns: auto repeat(28, minmax(28px, 1fr)); overflow-x: auto }
+.sheet { display: grid; grid-template-columns: auto repeat(28, minmax(28px, 1fr)); overflow-x: auto; scrollbar-width: thin }
 
 .names { position: sticky; left: 0; z-index: 1; padding: 28px 8px 0 0; background: var(--panel); font-size: 0.85rem }
 .names div { display: flex; flex-direction: column; justify-content: space-between; height: 80px; margin-bottom: 6px; line-height: 30px }
@@ -18,3 +18,5 @@ h4 { margin: 0; color: var(--mist); font: 600 0.85rem var(--font-sans) }
 
 .diary { padding-top: 6px; border-top: 1px solid var(--line) }
 .entries { display: grid; grid-template-columns: repeat(auto-fit, minmax(240px, 1fr)); gap: 8px 20px }
+
+@media (max-width: 600px) { h3 { flex-basis: 100% } .diary button { padding-inline: 4px } }

@@ -8,16 +8,21 @@ import ../story
 import ./couple_card { Name }
 import ./lines { Lines }
 
+// This is in pixels, and matches calendar.css.
+const narrowest_day = 28
+
 pub view Calendar() {
   var picked_day: Int? = none
   live days_gone = keeper.season.entries.size
   live shown_day = @picked_day else @days_gone
 
-  // The diary turns to the latest day whenever the date or the tank changes.
+  // Whenever the date or the tank changes, the diary turns to the latest day, and a calendar that's
+  // too wide for the screen scrolls to it.
   task turn_page {
     restart on @days_gone, keeper.tank
 
     @picked_day = none
+    Window.scroll("sheet", max(@days_gone - 6, 0) * narrowest_day, 0)
   }
 
   <section class="calendar" aria-label="Calendar">
@@ -25,7 +30,7 @@ pub view Calendar() {
       <h2>"Paired calendar"</h2>
       <marks.Legend/>
     </header>
-    <div class="sheet">
+    <div id="sheet" class="sheet">
       <div class="names">
         for couple in keeper.season.couples key couple.her.name {
           <div>

@@ -1,6 +1,6 @@
 .caption { min-height: 2.9em; padding: 8px 14px 0; font: italic 1rem / 1.2 var(--font-heading); text-align: center }
 
-@media (min-width: 1100px), (760px <= width < 960px) {
+@media (min-width: 760px) {
   .caption {
     position: absolute;
     inset: 50px 0 auto;

@@ -66,7 +66,11 @@ fn caption() -> Text {
   }
 
   day = outlook.forecast?.days.get(outlook.followed) else return ""
-  if keeper.season.entries.is_empty() { coaching(day) } else { "Next dawn: {story.meeting(day).text}" }
+  if keeper.season.entries.is_empty() {
+    coaching(day)
+  } else {
+    "Next dawn: {story.meeting(day).text}"
+  }
 }
 
 // Before a season's first dawn, this suggests the next thing to do.

@@ -12,8 +12,15 @@
 .count { font-variant-numeric: tabular-nums; opacity: 0.75 }
 .count::before { content: "×" }
 
+/* Two fixed rows keep the tank from shifting under a finger when a piece's buttons appear. */
+@media (width < 760px) {
+  .toolbar { gap: 0; padding: 4px }
+  .group { flex-basis: 100%; justify-content: end; background: none }
+  .tool { flex-grow: 1; padding-inline: 4px }
+}
+
 /* Where there's room, the tools float in the top of the water, which is above any perch. */
-@media (min-width: 1100px), (760px <= width < 960px) {
+@media (min-width: 760px) {
   .toolbar { position: absolute; inset: 0 0 auto; pointer-events: none }
   .group { pointer-events: auto }
 }

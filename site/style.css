@@ -14,13 +14,11 @@
   --leaf: #8fe0a6;
 
   --background: var(--deep);
-  --foreground: var(--foam);
-  --primary-text: var(--gold);
   --card: var(--panel);
-  --popover: #12304a;
-  --secondary: #1b3b56;
-  --muted: #1b3b56;
-  --accent: #244a69;
+  --popover: light-dark(#fff, #12304a);
+  --secondary: light-dark(#f4f7f9, #16324a);
+  --muted: light-dark(#f4f7f9, #16324a);
+  --accent: light-dark(#f4f7f9, #1b3b56);
   --border: var(--line);
   --muted-foreground: var(--mist);
   --font-size: 15px;

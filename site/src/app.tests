@@ -146,3 +146,14 @@ test "a phone's calendar scrolls to the latest day" {
   latest = tab.bounding_box(css("button.day:last-of-type"))
   expect 60.0 < latest.x and latest.x + latest.width < 390.0
 }
+
+test "the tide and the currents are drawn the way that they run" {
+  tab = open_tank(:spring_tides, arranged([], [], [(500, 300)]))
+  expect tab.attribute(css(".stream"), "transform") == "translate(500 300) scale(-1 1)"
+  expect tab.count(css("#tank .tide")) == 0
+  streak = css("#tank .tide path:first-child")
+  tab.click("Skip a day")
+  expect (tab.attribute(streak, "d") else "").starts_with("M 0 90 q 50")
+  tab.click("Skip a week")
+  expect (tab.attribute(streak, "d") else "").starts_with("M 1000 90 q -50")
+}

@@ -13,6 +13,7 @@ svg { stroke-linecap: round; stroke-linejoin: round }
 .apart { stroke: #5f8199; stroke-width: 2 }
 .passing { fill: none; stroke: var(--leaf); stroke-width: 3 }
 .dropped { stroke: var(--rose); stroke-width: 2.5 }
+.tidal { fill: none; stroke: #8fdcff; stroke-width: 2 }
 .born path { fill: var(--foam) }
 .born text { fill: var(--deep); font-size: 10.5px; font-weight: 700; text-anchor: middle }
 

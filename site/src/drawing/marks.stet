@@ -101,7 +101,7 @@ view Born(text: Str) {
   </g>
 }
 
-pub view Legend() {
+pub view Legend(has_tide: Bool) {
   <ul class="legend">
     <Key label="Dance"><path class="danced" transform="scale(1.3)" d={heart_path}/></Key>
     <Key label="Near miss"><NearMiss/></Key>
@@ -110,6 +110,9 @@ pub view Legend() {
     <Key label="Eggs lost"><Dropped/></Key>
     <Key label="Birth"><Born text=""/></Key>
     <Key label="Expected"><circle class="expected" style.--hue={200} r="9"/></Key>
+    if has_tide {
+      <Key label="Tide"><path class="tidal" d="M -7 -5 l 5 5 l -5 5 M 2 -5 l 5 5 l -5 5"/></Key>
+    }
   </ul>
 }
 

@@ -2,9 +2,9 @@
 .blade.back { fill: #237f62 }
 .stem { fill: #74d48b }
 
-.stream rect { fill: #bfefff; opacity: 0.07 }
-.stream path { fill: none; stroke: #d7f5ff; stroke-linecap: round; stroke-linejoin: round }
+.stream path, .tide path { fill: none; stroke: #d7f5ff; stroke-linecap: round; stroke-linejoin: round }
 .streak { stroke-width: 1.5; stroke-dasharray: 34 66; opacity: 0.35 }
+.tide .streak { stroke-dasharray: 22 178; opacity: 0.25 }
 .chevron { stroke-width: 2.5; opacity: 0.45 }
 
 .pump circle { fill: #0d3a55; stroke: #9fe4ff; stroke-width: 2 }
@@ -23,5 +23,5 @@
 }
 
 @keyframes sway { from { transform: skewX(-3deg) } to { transform: skewX(3deg) } }
-@keyframes flow { to { stroke-dashoffset: -100 } }
+@keyframes flow { to { stroke-dashoffset: -200 } }
 @keyframes swarm { to { transform: rotate(1turn) } }

@@ -1,5 +1,5 @@
 // Draws grass, currents and feeders.
-import ../rules/point { Point }
+import ../rules/point { Point, tank_width }
 import ../rules/seahorse { feeding_range }
 import ../rules/water { Stream, stream_depth, stream_length }
 import ./scenery { sand_level }
@@ -30,10 +30,16 @@ fn blade_path(root: F64, tip: F64, length: F64) -> Text {
 pub view Flowing(stream: Stream) {
   <g
     class="stream"
-    style.--lap="{(100.0 / F64(max(stream.flow.abs(), 1))).round_to(2)}s"
+    style.--lap="{lap_seconds(stream.flow)}s"
     transform="translate({stream.center.x} {stream.center.y}) scale({if stream.flow < 0 { -1 } else { 1 }} 1)"
   >
-    <rect x={-stream_length / 2} y={-stream_depth / 2} width={stream_length} height={stream_depth}/>
+    <rect
+      fill="url(#stream)"
+      x={-stream_length / 2}
+      y={-stream_depth / 2}
+      width={stream_length}
+      height={stream_depth}
+    />
     for lane in 0..5 {
       y = (lane - 2) * 26
       <path
@@ -47,6 +53,25 @@ pub view Flowing(stream: Stream) {
     }
   </g>
 }
+
+// Faint streaks that cross the whole tank.
+pub view Tide(flow: Int) {
+  live start = if flow < 0 { tank_width } else { 0 }
+  live wave = if flow < 0 { -100 } else { 100 }
+
+  <g class="tide" style.--lap="{lap_seconds(flow)}s">
+    for lane in 0..8 {
+      <path
+        class="streak"
+        style.--phase={scatter(lane) * 4.0}
+        d="M {@start} {90 + 48 * lane} q {@wave / 2} -8 {@wave} 0{" t {@wave} 0".repeat(9)}"
+      />
+    }
+  </g>
+}
+
+// How long a streak takes over one lap of its animation, so that faster water looks faster.
+fn lap_seconds(flow: Int) -> F64 { (200.0 / F64(max(flow.abs(), 1))).round_to(2) }
 
 pub view Pump(at: Point, flows_left: Bool) {
   <g class="pump" transform="translate({at.x} {at.y}) scale({if flows_left { -1 } else { 1 }} 1)">

@@ -27,6 +27,12 @@ pub view Paints() {
       <stop offset="0" stop-color="#b9a783"/>
       <stop offset="1" stop-color="#6d6a5c"/>
     </linearGradient>
+    <linearGradient id="stream">
+      <stop offset="0" stop-color="#bfefff" stop-opacity="0"/>
+      <stop offset="0.1" stop-color="#bfefff" stop-opacity="0.09"/>
+      <stop offset="0.9" stop-color="#bfefff" stop-opacity="0.09"/>
+      <stop offset="1" stop-color="#bfefff" stop-opacity="0"/>
+    </linearGradient>
     <radialGradient id="halo">
       <stop offset="0" stop-color="#fff3c9" stop-opacity="0.5"/>
       <stop offset="1" stop-color="#fff3c9" stop-opacity="0"/>

@@ -64,7 +64,9 @@ pub fn Cycle.pass_night(edit self) -> Night {
   claim @eggs_received == old @eggs_received
   claim @young_born == old @young_born + (result.birth?.young else 0)
   claim (result.birth is not none) == (old @pouch is not none and @pouch is none)
-  claim if result.birth is some(birth) { birth.eggs == (old @pouch)?.eggs }
+  claim if result.birth is some(birth) {
+    birth.eggs == (old @pouch)?.eggs and birth.young <= birth.eggs
+  }
 
   were_eggs_dropped = @ripe_in - hours_a_day <= -hours_eggs_keep
   @ripe_in = if were_eggs_dropped { @pace.egg_hours } else { @ripe_in - hours_a_day }

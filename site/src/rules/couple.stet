@@ -52,6 +52,17 @@ pub fn Couple.live_day(self, habitat: Habitat) -> Day {
     have_met and (@cycle.pouch is none or result.night.birth is not none)
   }
 
+  // The totals change only by what the day reports, and a pouch that was full keeps its own eggs.
+  spec passed = if result.dance?.exchange is some(:eggs_passed(eggs)) { Int(eggs) } else { 0 }
+  claim result.after.cycle.eggs_received == @cycle.eggs_received + passed
+  claim result.after.cycle.young_born == @cycle.young_born + (result.night.birth?.young else 0)
+  claim if @cycle.pouch is some(brood) {
+    match result.night.birth {
+      some(birth) => birth.young <= brood.eggs
+      none => result.after.cycle.pouch?.eggs == brood.eggs
+    }
+  }
+
   // Neither gets anywhere except by swims that are within its own reach.
   claim result.her.leads(@her.perch, result.after.her.perch, habitat)
   claim result.him.leads(@him.perch, result.after.him.perch, habitat)

@@ -1,4 +1,6 @@
-import ./layout { Kind }
+import ./layout { Kind, nearest_spot }
+import ./point { Point }
+import ./seahorse { Outing }
 import ./samples { solution }
 
 fn left_alone(tank: Tank, layout: Layout) -> Season {
@@ -30,4 +32,71 @@ test "the first clutch is lost without the early dances, and passed on with them
 
 test "the tide runs one way for a week, and then the other" {
   expect [1, 2, 4, 8, 11, 15].map(day => Tank.spring_tides.tide(day)) == [0, 18, 48, 0, -48, 0]
+}
+
+// The push on a swim, worked out apart from the rules: in floats, and from many more samples.
+fn plain_drift(habitat: Habitat, from: Point, to: Point) -> F64 {
+  flows = List.filled_by(64, sample => {
+    share = (F64(sample) + 0.5) / 64.0
+    (x, y) = (F64(from.x) + F64(to.x - from.x) * share, F64(from.y) + F64(to.y - from.y) * share)
+    streams = habitat.water.streams.filter(stream => {
+      (x - F64(stream.center.x)).abs() <= 150.0 and (y - F64(stream.center.y)).abs() <= 65.0
+    })
+
+    (habitat.water.tide + streams.sum(stream => Int(stream.flow))).clamp(-90, 90)
+  })
+
+  F64(flows.sum()) / 64.0
+}
+
+// The rules sample a swim 8 times, so they can misplace a stream's edge by a sixteenth of the swim.
+fn sampling_error(habitat: Habitat) -> F64 {
+  1.0 + F64(habitat.water.streams.sum(stream => Int(stream.flow).abs())) / 8.0
+}
+
+fn expect_honest_swims(outing: Outing, habitat: Habitat) {
+  for stops in [outing.dawn.stops, outing.noon.stops, outing.dusk.stops] {
+    for i in 1..stops.size {
+      (from, to) = (stops[i - 1], stops[i])
+      swum = (F64(to.x - from.x) - plain_drift(habitat, from, to)).hypot(F64(to.y - from.y))
+      expect swum <= F64(outing.reach) + sampling_error(habitat)
+    }
+  }
+}
+
+data Jolt { piece: u8, right: i8, down: i8 }
+
+// Each day knocks one piece of a good layout aside, which gives a mix of meetings and misses.
+test "whole seasons keep the rules, as the keeper moves things" (tank: Tank, jolts: [Jolt; 28]) {
+  layouts = jolts.map(jolt => {
+    var layout = solution(tank)
+    edit piece = layout.pieces[Int(jolt.piece) % layout.pieces.size]
+    piece.at = nearest_spot(piece.at.x + jolt.right, piece.at.y + jolt.down)
+    layout
+  })
+
+  season = Season(tank, layouts)
+  for position, first in tank.couples() {
+    var before = first, eggs = 60, young = 0, is_carrying = true
+    for entry in season.entries {
+      day = entry.days[position]
+      expect day.her.dawn.start() == before.her.perch and day.him.dawn.start() == before.him.perch
+      expect_honest_swims(day.her, entry.habitat)
+      expect_honest_swims(day.him, entry.habitat)
+      if day.dance is none and day.after.cycle.pouch is not none {
+        expect day.after.cycle.free_in() == before.cycle.free_in() - 24
+      }
+
+      if day.night.birth is some(birth) { (young, is_carrying) = (young + birth.young, false) }
+      if day.dance?.exchange is some(:eggs_passed(clutch)) {
+        expect not is_carrying
+        (eggs, is_carrying) = (eggs + clutch, true)
+      }
+
+      expect young <= eggs
+      before = day.after
+    }
+
+    expect season.couples[position].cycle.young_born == young
+  }
 }

@@ -66,6 +66,7 @@ pub spec fn Route.is_swimmable(self, habitat: Habitat, reach: Reach) -> Bool {
 // Adds one swim toward `goal`, if there's a perch to swim to.
 pub fn Route.swim_toward(edit self, goal: Point, habitat: Habitat, reach: Reach) {
   claim @start() == old @start()
+  claim @end() == (habitat.next_perch(old @end(), goal, reach) else old @end())
   claim if old @is_swimmable(habitat, reach) { @is_swimmable(habitat, reach) }
 
   if habitat.next_perch(@end(), goal, reach) is some(perch) { @stops.push(perch) }

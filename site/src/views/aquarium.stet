@@ -13,6 +13,7 @@ import ./performance
 
 pub view Aquarium() {
   live light = performance.light(playback.act)
+  live tide = playback.entry?.habitat.water.tide else outlook.forecast?.habitat.water.tide else 0
 
   <svg
     id="tank"
@@ -30,6 +31,7 @@ pub view Aquarium() {
     <scenery.Paints/>
     <performance.Camera>
       <scenery.Backdrop sunrise={@light.0}/>
+      if @tide != 0 { <pieces.Tide flow={@tide}/> }
       <Furnishings layout={playback.entry?.layout else arranging.layout}/>
       <performance.Seahorses/>
     </performance.Camera>

@@ -19,6 +19,7 @@
   --secondary: light-dark(#f4f7f9, #16324a);
   --muted: light-dark(#f4f7f9, #16324a);
   --accent: light-dark(#f4f7f9, #1b3b56);
+  --input: light-dark(#566b7a, #7f9bb0);
   --border: var(--line);
   --muted-foreground: var(--mist);
   --font-size: 15px;

@@ -16,10 +16,9 @@
   --background: var(--deep);
   --card: var(--panel);
   --popover: light-dark(#fff, #12304a);
-  --secondary: light-dark(#f4f7f9, #16324a);
-  --muted: light-dark(#f4f7f9, #16324a);
-  --accent: light-dark(#f4f7f9, #1b3b56);
-  --input: light-dark(#566b7a, #7f9bb0);
+  --secondary: light-dark(#f4f7f9, #142e46);
+  --muted: light-dark(#f4f7f9, #142e46);
+  --accent: light-dark(#f4f7f9, #17344d);
   --border: var(--line);
   --muted-foreground: var(--mist);
   --font-size: 15px;

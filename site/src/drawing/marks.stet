@@ -75,7 +75,11 @@ view Danced(day: Day) {
   live figures = dance.figures(day.dance?.familiarity else 0).size
 
   <path class="link" d="M 0 {her_row} V {his_row}"/>
-  <path class="danced" transform="scale({0.75 + 0.13 * F64(@figures)})" d={heart_path}/>
+  <path
+    class="danced"
+    transform="scale({(0.75 + 0.13 * F64(@figures)).round_to(2)})"
+    d={heart_path}
+  />
 }
 
 view NearMiss() {

@@ -45,3 +45,16 @@ test "couples who share a perch are drawn side by side" {
   expect berth(shared, 0, held).x == 458.0 and berth(shared, 2, held).x == 542.0
   expect berth(shared, 0, held[..2]).x == 500.0
 }
+
+test "each partner is drawn as full as its own clock says" {
+  actors = at_rest(Tank.first_light.couples())
+  expect actors.map(one => (one.name, one.is_male)) == [("Juno", false), ("Pip", true)]
+  expect actors[0].fullness.is_near(48.0 / 168.0, 0.001)
+  expect actors[1].fullness.is_near(48.0 / 216.0, 0.001)
+}
+
+test "a couple sits out a figure that it hasn't learned" {
+  entry = Season(:first_light, [solution(:first_light)]).entries[0]
+  expect on_cue(entry, Cue { act: :dancing(:brightening), progress: 0.5 })[0].pose.at.y == 290.0
+  expect on_cue(entry, Cue { act: :dancing(:rise), progress: 0.5 })[0].pose.at.y == 300.0
+}

@@ -77,3 +77,13 @@ test "every couple has its own rows, and each date shows its tide" {
   expect tab.count(css(".day .danced")) == 2
   expect tab.texts(css(".day:nth-child(5) .tide, .day:nth-child(10) .tide")) == ["›››", "‹"]
 }
+
+// After one dance she has 98 of her 168 hours to go, and he has 142 of his 216.
+test "each partner's bead shows its own progress, and the hearts grow with the dance" {
+  tab = open_tank(:first_light, solution(:first_light))
+  tab.click("Skip a week")
+  expect tab.attribute(css("[aria-label='Day 1'] g:first-of-type .bead"), "r") == "4.9"
+  expect tab.attribute(css("[aria-label='Day 1'] g:last-of-type .bead"), "r") == "4.4"
+  hearts = [1, 3, 5].map(day => tab.attribute(css("[aria-label='Day {day}'] .danced"), "transform"))
+  expect hearts == [some("scale(0.88)"), some("scale(1.01)"), some("scale(1.14)")]
+}

@@ -32,6 +32,7 @@ test "figures are learned by dancing, and births count toward the stars" {
   tab.click("Skip a week")
   expect tab.texts(css(".known")) == ["Brightening", "Bow", "Promenade", "Carousel"]
   expect tab.texts(css(".young b")) == ["60"] and tab.count(css(".reached")) == 0
+  expect tab.attribute(css(".filled"), "style") == "width: 20%;"
   for _ in 0..2 { tab.click("Skip a week") }
   expect tab.texts(css(".young b")) == ["180"] and tab.texts(css(".reached")) == ["100"]
 }
@@ -65,4 +66,16 @@ test "while a day is watched, the card tells that day" {
   expect tab.texts(css(".forecast h4")) == ["Forecast for day 1"]
   tab.click("Watch the dawn")
   expect tab.texts(css(".forecast h4")) == ["Day 1"]
+}
+
+// In the bare lagoon, Rosa and Kelp can each reach a neighbor's coral, and those are 25 cm apart.
+test "each couple's card has its own forecast" {
+  tab = open_tank(:lagoon, Layout {})
+  expect tab.texts(css(".forecast li:first-child")) == [
+    "They are kept apart by 59 cm.",
+    "They are kept apart by 59 cm.",
+    "They just miss each other, by 25 cm.",
+  ]
+  tab.click("Rosa & Kelp")
+  expect tab.texts(css(".tag"))[0] == "25 cm apart"
 }

@@ -16,9 +16,9 @@
   --background: var(--deep);
   --card: var(--panel);
   --popover: light-dark(#fff, #12304a);
-  --secondary: light-dark(#f4f7f9, #142e46);
-  --muted: light-dark(#f4f7f9, #142e46);
-  --accent: light-dark(#f4f7f9, #17344d);
+  --secondary: light-dark(#f4f7f9, #132c43);
+  --muted: light-dark(#f4f7f9, #132c43);
+  --accent: light-dark(#f4f7f9, #16324a);
   --border: var(--line);
   --muted-foreground: var(--mist);
   --font-size: 15px;

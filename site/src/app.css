@@ -9,10 +9,20 @@ hgroup p { margin: 0; color: var(--mist); font-size: 0.9rem }
 .stage { position: relative; border-radius: 14px; background: var(--panel) }
 
 .room { display: grid; grid-template-columns: minmax(0, 1fr); gap: 12px; margin: 0; padding: 0 }
-.sidebar { display: grid; grid-template-columns: repeat(auto-fit, minmax(300px, 1fr)); align-items: start; gap: 8px }
+
+.sidebar {
+  display: grid;
+  grid-template-columns: repeat(auto-fit, minmax(300px, 1fr));
+  align-items: start;
+  gap: 8px;
+}
 
 @media (min-width: 1100px) {
-  .room { grid-template-columns: minmax(0, 1fr) 320px; grid-template-rows: auto 1fr; align-items: start }
+  .room {
+    grid-template-columns: minmax(0, 1fr) 320px;
+    grid-template-rows: auto 1fr;
+    align-items: start;
+  }
   .sidebar { grid-area: 1 / 2 / span 2 }
 }
 

@@ -5,7 +5,13 @@ svg { stroke-linecap: round; stroke-linejoin: round }
 .bead { fill: hsl(var(--hue) 75% 64%) }
 .bead.ripe { stroke: #fff3d6; stroke-width: 2 }
 .vacant { fill: var(--panel); stroke: hsl(var(--hue) 50% 60%); stroke-width: 1.5 }
-.expected { fill: var(--panel); stroke: hsl(var(--hue) 80% 74%); stroke-width: 1.5; stroke-dasharray: 3 3 }
+
+.expected {
+  fill: var(--panel);
+  stroke: hsl(var(--hue) 80% 74%);
+  stroke-width: 1.5;
+  stroke-dasharray: 3 3;
+}
 
 .link { stroke: var(--gold); stroke-opacity: 0.4 }
 .danced { fill: var(--gold) }
@@ -17,6 +23,16 @@ svg { stroke-linecap: round; stroke-linejoin: round }
 .born path { fill: var(--foam) }
 .born text { fill: var(--deep); font-size: 10.5px; font-weight: 700; text-anchor: middle }
 
-.legend { display: flex; flex-wrap: wrap; gap: 2px 12px; margin: 0; padding: 0; color: var(--mist); font-size: 0.8rem; list-style: none }
+.legend {
+  display: flex;
+  flex-wrap: wrap;
+  gap: 2px 12px;
+  margin: 0;
+  padding: 0;
+  color: var(--mist);
+  font-size: 0.8rem;
+  list-style: none;
+}
+
 .legend li { display: flex; align-items: center; gap: 3px; margin: 0 }
 .legend svg { width: 18px; height: 18px }

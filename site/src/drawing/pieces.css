@@ -2,13 +2,26 @@
 .blade.back { fill: #237f62 }
 .stem { fill: #74d48b }
 
-.stream path, .tide path { fill: none; stroke: #d7f5ff; stroke-linecap: round; stroke-linejoin: round }
+.stream path, .tide path {
+  fill: none;
+  stroke: #d7f5ff;
+  stroke-linecap: round;
+  stroke-linejoin: round;
+}
+
 .streak { stroke-width: 1.5; stroke-dasharray: 34 66; opacity: 0.35 }
 .tide .streak { stroke-dasharray: 22 178; opacity: 0.25 }
 .chevron { stroke-width: 2.5; opacity: 0.45 }
 
 .pump circle { fill: #0d3a55; stroke: #9fe4ff; stroke-width: 2 }
-.pump path { fill: none; stroke: #d7f5ff; stroke-width: 2.5; stroke-linecap: round; stroke-linejoin: round }
+
+.pump path {
+  fill: none;
+  stroke: #d7f5ff;
+  stroke-width: 2.5;
+  stroke-linecap: round;
+  stroke-linejoin: round;
+}
 
 .range { fill: #ffb8a0; fill-opacity: 0.06; stroke: #ffc9b5; stroke-opacity: 0.25 }
 .swarm { fill: #ffc2ad; opacity: 0.8 }

@@ -4,7 +4,12 @@
 .nursery { opacity: 0.6 }
 
 @media (prefers-reduced-motion: no-preference) {
-  .nursery .fry { animation: wander calc(7s + var(--phase) * 6s) calc(var(--phase) * -30s) ease-in-out infinite alternate }
+  .nursery .fry {
+    animation: wander calc(7s + var(--phase) * 6s) calc(var(--phase) * -30s) ease-in-out infinite alternate;
+  }
 }
 
-@keyframes wander { from { transform: translate(-20px, 8px) } to { transform: translate(20px, -8px) rotate(14deg) } }
+@keyframes wander {
+  from { transform: translate(-20px, 8px) }
+  to { transform: translate(20px, -8px) rotate(14deg) }
+}

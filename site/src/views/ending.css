@@ -1,4 +1,10 @@
-.ending { display: grid; justify-items: center; gap: 6px; padding: 12px 24px 18px; text-align: center }
+.ending {
+  display: grid;
+  justify-items: center;
+  gap: 6px;
+  padding: 12px 24px 18px;
+  text-align: center;
+}
 
 .stars { color: #3f627d; font-size: 2rem; line-height: 1.1; letter-spacing: 0.1em }
 .won { color: var(--gold); text-shadow: 0 0 18px rgb(255 210 125 / 0.6) }

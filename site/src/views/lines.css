@@ -1,4 +1,12 @@
-.lines { display: grid; gap: 1px; margin: 0; padding: 0; font-size: 0.9rem; line-height: 1.35; list-style: none }
+.lines {
+  display: grid;
+  gap: 1px;
+  margin: 0;
+  padding: 0;
+  font-size: 0.9rem;
+  line-height: 1.35;
+  list-style: none;
+}
 
 li { display: flex; gap: 7px; margin: 0 }
 li::before { content: "·" / ""; flex: 0 0 0.8em; color: var(--mist); text-align: center }

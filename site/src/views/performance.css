@@ -1,4 +1,9 @@
-.caption { min-height: 2.9em; padding: 8px 14px 0; font: italic 1rem / 1.2 var(--font-heading); text-align: center }
+.caption {
+  min-height: 2.9em;
+  padding: 8px 14px 0;
+  font: italic 1rem / 1.2 var(--font-heading);
+  text-align: center;
+}
 
 @media (min-width: 760px) {
   .caption {

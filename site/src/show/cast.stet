@@ -15,10 +15,15 @@ const elbow_room = 84.0
 
 // Where the couple at `position` is drawn on a perch, given the perches that each couple holds.
 pub fn berth(perch: Point, position: Size, held: [(Point, Point)]) -> Vector {
-  is_here = held.map(((hers, his)) => hers == perch or his == perch)
-  rank = F64(is_here[..position].count(it => it))
-  middle = F64(is_here.count(it => it) - 1) / 2.0
-  Vector.of(perch).moved((rank - middle) * elbow_room, 0.0)
+  var sharers = List<Size>()
+  for other, (hers, his) in held {
+    if hers == perch or his == perch { sharers.push(other) }
+  }
+
+  // Her body is left of her tail and his is right of his, so lone females go first and males last.
+  sharers.sort_by(other => (held[other].1 == perch, held[other].0 != perch))
+  rank = sharers.find(position) else panic("the couple isn't on this perch")
+  Vector.of(perch).moved((F64(rank) - F64(sharers.size - 1) / 2.0) * elbow_room, 0.0)
 }
 
 pub fn at_rest(couples: [Couple]) -> List<Actor> {

@@ -44,6 +44,10 @@ test "couples who share a perch are drawn side by side" {
   held = [(shared, shared), (other, other), (other, shared)]
   expect berth(shared, 0, held).x == 458.0 and berth(shared, 2, held).x == 542.0
   expect berth(shared, 0, held[..2]).x == 500.0
+
+  // Here the first couple's male and the second's female would otherwise be back to back.
+  strangers = [(other, shared), (shared, other)]
+  expect berth(shared, 0, strangers).x == 542.0 and berth(shared, 1, strangers).x == 458.0
 }
 
 test "each partner is drawn as full as its own clock says" {

@@ -7,6 +7,8 @@
 .options { display: flex; gap: 14px; margin-right: 8px }
 .options label { color: var(--mist); font-size: 0.9rem; font-weight: 400 }
 
+button:not(.primary, .ghost) { border: 1px solid #35566f }
+
 /* Its width is fixed, so that the row stays still when its words change. */
 .watch { min-width: 11em }
 

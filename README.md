@@ -38,8 +38,9 @@ files that it calls.
 - **The young born never outnumber the eggs received,** in any one brood or in total.
 - **Each swim ends at a perch that's within the seahorse's reach.** Against a current it gains no
   more than its reach less that current, and of the perches that it can reach it takes the one
-  nearest its goal. A day's swims join up from where it woke to where it sleeps. Working out the
-  current along a swim, which is an average of eight samples, and the day's reach is only tested.
+  nearest its goal. A day's swims join up from where it woke to where it sleeps. Three things
+  here are only tested: choosing the goal, working out the day's reach, and working out the current
+  along a swim, which is an average of eight samples.
 - **More familiarity never makes a dance shorter, or takes a figure out of it.** Each meeting adds
   one to a couple's familiarity. That dances do grow, from 2 minutes to 9, is only tested.
 

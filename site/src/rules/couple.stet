@@ -1,5 +1,5 @@
 // A day in the life of a couple. This is where swimming, dancing and breeding come together.
-import ./breeding { Cycle, Eggs, Exchange, Night }
+import ./breeding { Cycle, Eggs, Exchange, Night, hours_a_day }
 import ./dance
 import ./seahorse { Outing, Seahorse }
 import ./swimming { Habitat, Reach, Route }
@@ -43,6 +43,7 @@ pub fn Couple.live_day(self, habitat: Habitat) -> Day {
   spec have_met = result.her.dawn.end() == result.him.dawn.end()
   claim (result.dance is not none) == have_met
   claim result.after.familiarity == @familiarity + if have_met { 1 } else { 0 }
+  claim if result.dance is some(danced) { danced.familiarity == @familiarity }
 
   // Without a meeting, nobody's timing is adjusted.
   claim if not have_met { result.after.cycle.is_a_day_after(@cycle) }
@@ -51,6 +52,11 @@ pub fn Couple.live_day(self, habitat: Habitat) -> Day {
   claim if result.after.cycle.eggs_received != @cycle.eggs_received {
     have_met and (@cycle.pouch is none or result.night.birth is not none)
   }
+
+  // Eggs that are ripe at a meeting always pass, if his pouch is free by then.
+  spec are_both_ready =
+    -hours_a_day < @cycle.ripe_in <= hours_a_day and @cycle.free_in() <= hours_a_day
+  claim if have_met and are_both_ready { result.dance?.exchange is some(:eggs_passed(_)) }
 
   // The totals change only by what the day reports, and a pouch that was full keeps its own eggs.
   spec passed = if result.dance?.exchange is some(:eggs_passed(eggs)) { Int(eggs) } else { 0 }

@@ -21,7 +21,29 @@ pub fn can_cover(from: Point, to: Point, drift: Flow, reach: Reach) -> Bool {
   across * across + down * down <= reach * reach
 }
 
+// Everywhere between the two places, at least this much water runs against a swim across the tank.
+pub spec fn Habitat.opposes(self, from: Point, to: Point, against: Int) -> Bool {
+  from.x != to.x and every place: Point {
+    if place.is_between(from, to) {
+      if to.x > from.x {
+        @water.flow_at(place) <= -against
+      } else {
+        @water.flow_at(place) >= against
+      }
+    }
+  }
+}
+
 pub fn Habitat.can_swim(self, from: Point, to: Point, reach: Reach) -> Bool {
+  // It can get to just those places that are within its reach of where the water would leave it.
+  spec sideways = to.x - (from.x + @water.drift(from, to))
+  claim result == (sideways * sideways + (to.y - from.y) * (to.y - from.y) <= reach * reach)
+
+  // A current that's against a swimmer all the way always comes off what it can gain.
+  claim every against in 0..=90 {
+    if result and @opposes(from, to, against) { (to.x - from.x).abs() <= reach - against }
+  }
+
   can_cover(from, to, @water.drift(from, to), reach)
 }
 

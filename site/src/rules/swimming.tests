@@ -1,3 +1,5 @@
+import ./water { Stream }
+
 fn at(x: Int, y: Int = 300) -> Point { Point { x, y } }
 
 test "a current shortens the swim against it, and lengthens the swim with it" {
@@ -21,4 +23,11 @@ test "a journey ends at a gap, at its goal or when the swims run out" {
   expect habitat.travel(at(100), at(700), 120, 9).stops == [at(100), at(200), at(300), at(400)]
   expect habitat.travel(at(100), at(300), 120, 9).end() == at(300)
   expect habitat.travel(at(100), at(700), 120, 1).stops == [at(100), at(200)]
+}
+
+test "a stream holds back only the swims that pass through it" {
+  against = Stream { center: at(500), flow: -45 }
+  habitat = Habitat { perches: [], water: Water { streams: [against] } }
+  expect habitat.can_swim(at(400), at(505), 150) and not habitat.can_swim(at(400), at(506), 150)
+  expect habitat.can_swim(at(400, 366), at(550, 366), 150)
 }

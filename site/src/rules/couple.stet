@@ -72,7 +72,16 @@ pub fn Couple.live_day(self, habitat: Habitat) -> Day {
   // Neither gets anywhere except by swims that are within its own reach.
   claim result.her.leads(@her.perch, result.after.her.perch, habitat)
   claim result.him.leads(@him.perch, result.after.him.perch, habitat)
-  claim result.her.reach <= @her.reach() and result.him.reach <= @him.reach()
+
+  // Each step of energy adds a centimeter of reach, and he loses two in his last three days.
+  claim result.is_he_heavy == (24 < @cycle.free_in() <= 96)
+  claim result.her.reach == @her.stroke + 10 * @her.energy
+  claim result.him.reach == @him.stroke + 10 * @him.energy - if result.is_he_heavy { 20 } else { 0 }
+
+  // Each goes on to food and then home, and is the stronger or the weaker for how that went.
+  claim result.her.seeks_food_and_home(@her.home, habitat)
+  claim result.him.seeks_food_and_home(@him.home, habitat)
+  claim result.after.her.is_after(@her, result.her) and result.after.him.is_after(@him, result.him)
 
   var couple = self
   night = couple.cycle.pass_night()

@@ -65,6 +65,32 @@ test "a seahorse swims to food, and stops at the first perch that it reaches" {
   expect day.her.noon.stops == [at(500), at(350)] and day.her.has_eaten
 }
 
+test "it heads for the nearest feeder, whichever was hung first" {
+  (near, far) = (at(740), at(250))
+  day = pair().live_day(meadow(bridge, feeders: each([near, far], [far, near])))
+  expect day.her.noon.stops == [at(500), at(650)] and day.him.noon.stops == [at(500), at(650)]
+}
+
+// Tufts stand 14 cm apart, so each swim gains just one.
+fn row_of_tufts(feeders: List<Point>) -> Habitat {
+  Habitat { perches: [60, 200, 340, 480, 620, 760, 900].map(x => at(x)), feeders }
+}
+
+test "it has two swims to find food, which has to be within 11 cm" {
+  for (x, has_eaten) in [(590, true), (591, false)] {
+    var her = pair().her
+    outing = her.finish_day(Route(at(200)), row_of_tufts([at(x)]), 150)
+    expect outing.noon.stops == [at(200), at(340), at(480)] and outing.has_eaten == has_eaten
+  }
+}
+
+test "it has four swims to get home" {
+  var near = pair().her, far = pair().her
+  expect near.finish_day(Route(at(760)), row_of_tufts([]), 150).dusk.swims() == 4
+  expect far.finish_day(Route(at(900)), row_of_tufts([]), 150).dusk.swims() == 4
+  expect near.is_home() and far.perch == at(340)
+}
+
 test "one that can't get home sleeps where it is, and loses energy" {
   day = pair().live_day(Habitat { ..meadow([370, 500, 630, 700]), water: Water { tide: 20 } })
   expect day.her.has_eaten and day.after.her.perch == at(370) and day.after.her.energy == 1

@@ -47,18 +47,37 @@ pub fn Habitat.can_swim(self, from: Point, to: Point, reach: Reach) -> Bool {
   can_cover(from, to, @water.drift(from, to), reach)
 }
 
+// Of the perches within reach of `from`, none is nearer to `goal` than `to` is.
+pub spec fn Habitat.has_none_nearer(
+  self,
+  from: Point,
+  to: Point,
+  goal: Point,
+  reach: Reach,
+) -> Bool {
+  every perch in @perches {
+    if @can_swim(from, perch, reach) { to.squared_distance(goal) <= perch.squared_distance(goal) }
+  }
+}
+
+// The swim is to a perch within reach, gets nearer to `goal`, and couldn't have got any nearer.
+pub spec fn Habitat.is_best_swim(self, from: Point, to: Point, goal: Point, reach: Reach) -> Bool {
+  @perches.has(to)
+    and @can_swim(from, to, reach)
+    and to.squared_distance(goal) < from.squared_distance(goal)
+    and @has_none_nearer(from, to, goal, reach)
+}
+
+// No perch within reach is any nearer to `goal`.
+pub spec fn Habitat.is_dead_end(self, at: Point, goal: Point, reach: Reach) -> Bool {
+  @has_none_nearer(at, at, goal, reach)
+}
+
 // Chooses the perch within reach that's nearest to `goal`, or none if no perch is an improvement.
 pub fn Habitat.next_perch(self, from: Point, goal: Point, reach: Reach) -> Point? {
-  claim if result is some(chosen) {
-    @perches.has(chosen)
-      and @can_swim(from, chosen, reach)
-      and chosen.squared_distance(goal) < from.squared_distance(goal)
-  }
-
-  claim every perch in @perches {
-    if @can_swim(from, perch, reach) {
-      (result else from).squared_distance(goal) <= perch.squared_distance(goal)
-    }
+  claim match result {
+    some(chosen) => @is_best_swim(from, chosen, goal, reach)
+    none => @is_dead_end(from, goal, reach)
   }
 
   var best: Point? = none
@@ -85,6 +104,24 @@ pub spec fn Route.is_swimmable(self, habitat: Habitat, reach: Reach) -> Bool {
   }
 }
 
+// Every swim takes the perch within reach that's nearest to `goal`.
+pub spec fn Route.heads_for(self, goal: Point, habitat: Habitat, reach: Reach) -> Bool {
+  every i in 1..@stops.size { habitat.is_best_swim(@stops[i - 1], @stops[i], goal, reach) }
+}
+
+// It heads for `goal`, and stops only when it has had all its `swims` or can get no nearer.
+pub spec fn Route.is_journey(
+  self,
+  goal: Point,
+  swims: Int,
+  habitat: Habitat,
+  reach: Reach,
+) -> Bool {
+  @heads_for(goal, habitat, reach)
+    and @stops.size - 1 <= swims
+    and (@stops.size - 1 == swims or habitat.is_dead_end(@end(), goal, reach))
+}
+
 // Adds one swim toward `goal`, if there's a perch to swim to.
 pub fn Route.swim_toward(edit self, goal: Point, habitat: Habitat, reach: Reach) {
   claim @start() == old @start()
@@ -95,8 +132,9 @@ pub fn Route.swim_toward(edit self, goal: Point, habitat: Habitat, reach: Reach)
 }
 
 // Heads for a place that stays still, in at most `swims` swims.
-pub fn Habitat.travel(self, from: Point, goal: Point, reach: Reach, swims: Int) -> Route {
+pub fn Habitat.travel(self, from: Point, goal: Point, reach: Reach, swims: Size) -> Route {
   claim result.start() == from and result.is_swimmable(self, reach)
+  claim result.is_journey(goal, swims, self, reach)
 
   var route = Route(from)
   for _ in 0..swims { route.swim_toward(goal, self, reach) }

@@ -1,6 +1,7 @@
 // A day in the life of a couple. This is where swimming, dancing and breeding come together.
 import ./breeding { Cycle, Eggs, Exchange, Night, hours_a_day }
 import ./dance
+import ./point { Point }
 import ./seahorse { Outing, Seahorse }
 import ./swimming { Habitat, Reach, Route }
 
@@ -29,6 +30,11 @@ pub data Day {
 pub type Meeting = danced | near_miss | apart
 
 pub fn Day.meeting(self) -> Meeting {
+  // A near miss is a dawn that ends with no dance, and with partners within 25 cm.
+  spec are_close = @her.dawn.end().squared_distance(@him.dawn.end()) <= 250 * 250
+  claim (result == :danced) == (@dance is not none)
+  claim (result == :near_miss) == (@dance is none and are_close)
+
   if @dance is not none { return :danced }
   if @her.dawn.end().is_within(near_miss_range, @him.dawn.end()) { :near_miss } else { :apart }
 }
@@ -78,6 +84,12 @@ pub fn Couple.live_day(self, habitat: Habitat) -> Day {
   claim result.her.reach == @her.stroke + 10 * @her.energy
   claim result.him.reach == @him.stroke + 10 * @him.energy - if result.is_he_heavy { 20 } else { 0 }
 
+  // At dawn they take 3 turns each, and every swim takes the perch that's nearest the partner.
+  claim (result.her.dawn.stops, result.him.dawn.stops)
+    == @stops_after(3, habitat, result.her.reach, result.him.reach)
+  claim result.her.dawn.chases(result.him.dawn, habitat, result.her.reach)
+  claim result.him.dawn.chases(result.her.dawn, habitat, result.him.reach)
+
   // Each goes on to food and then home, and is the stronger or the weaker for how that went.
   claim result.her.seeks_food_and_home(@her.home, habitat)
   claim result.him.seeks_food_and_home(@him.home, habitat)
@@ -96,10 +108,38 @@ pub fn Couple.live_day(self, habitat: Habitat) -> Day {
   Day { night, is_he_heavy, her, him, dance, after: couple }
 }
 
+// The perches that she and he have been on, once each has had this many turns. She goes first, and
+// each heads for where the other is at that moment.
+spec fn Couple.stops_after(
+  self,
+  turns: Int,
+  habitat: Habitat,
+  hers: Reach,
+  his: Reach,
+) -> ([Point], [Point]) {
+  claim result.0.size >= 1 and result.1.size >= 1
+
+  if turns <= 0 { return ([@her.perch], [@him.perch]) }
+  (her_stops, his_stops) = @stops_after(turns - 1, habitat, hers, his)
+  her_next = after_turn(her_stops, his_stops, habitat, hers)
+  (her_next, after_turn(his_stops, her_next, habitat, his))
+}
+
+spec fn after_turn(own: [Point], partner: [Point], habitat: Habitat, reach: Reach) -> [Point] {
+  require own.size >= 1 and partner.size >= 1
+
+  match habitat.next_perch(own[own.size - 1], partner[partner.size - 1], reach) {
+    some(perch) => own + [perch]
+    none => own
+  }
+}
+
 // They take turns, so that they can't swim past each other.
 fn Couple.seek_each_other(self, habitat: Habitat, hers: Reach, his: Reach) -> (Route, Route) {
   claim result.0.start() == @her.perch and result.0.is_swimmable(habitat, hers)
   claim result.1.start() == @him.perch and result.1.is_swimmable(habitat, his)
+  claim (result.0.stops, result.1.stops) == @stops_after(3, habitat, hers, his)
+  claim result.0.chases(result.1, habitat, hers) and result.1.chases(result.0, habitat, his)
 
   var her_route = Route(@her.perch), his_route = Route(@him.perch)
   for _ in 0..swims_at_dawn {

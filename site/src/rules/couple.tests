@@ -35,6 +35,30 @@ test "a gap in the grass is a near miss, and a wide one keeps them apart" {
   expect pair().live_day(meadow([350, 399, 650])).meeting() == :apart
 }
 
+test "a near miss is measured at dawn, wherever they go afterward" {
+  parting = pair().live_day(meadow([350, 400, 650], feeders: [at(200), at(800)]))
+  expect (parting.her.noon.end(), parting.him.noon.end()) == (at(200), at(800))
+  expect parting.meeting() == :near_miss and parting.gap_in_centimeters() == 25
+}
+
+test "each has three swims to find the other" {
+  far_apart = Couple {
+    her: Seahorse { ..pair().her, perch: at(20) },
+    him: Seahorse { ..pair().him, perch: at(1000) },
+    cycle: pair().cycle,
+  }
+
+  day = far_apart.live_day(Habitat { perches: [160, 300, 440, 580, 720, 860].map(x => at(x)) })
+  expect (day.her.dawn.end(), day.him.dawn.end()) == (at(440), at(580))
+  expect day.meeting() == :near_miss
+}
+
+test "she goes first, so two who are a swim apart meet on his perch" {
+  neighbors = Couple { ..pair(), her: Seahorse { ..pair().her, perch: at(650) } }
+  day = neighbors.live_day(meadow(bridge))
+  expect day.her.dawn.stops == [at(650), at(800)] and day.him.dawn.stops == [at(800)]
+}
+
 test "a tide stops the one who swims against it, and the other makes up the distance" {
   day = pair().live_day(Habitat { ..meadow(bridge), water: Water { tide: 10 } })
   expect day.him.dawn.swims() == 0 and day.her.dawn.end() == at(650)

@@ -109,6 +109,13 @@ pub spec fn Route.heads_for(self, goal: Point, habitat: Habitat, reach: Reach) -
   every i in 1..@stops.size { habitat.is_best_swim(@stops[i - 1], @stops[i], goal, reach) }
 }
 
+// Every swim takes the perch within reach that's nearest to one that `other` has been on.
+pub spec fn Route.chases(self, other: Route, habitat: Habitat, reach: Reach) -> Bool {
+  every i in 1..@stops.size {
+    any goal in other.stops { habitat.is_best_swim(@stops[i - 1], @stops[i], goal, reach) }
+  }
+}
+
 // It heads for `goal`, and stops only when it has had all its `swims` or can get no nearer.
 pub spec fn Route.is_journey(
   self,

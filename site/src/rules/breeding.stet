@@ -35,7 +35,49 @@ pub fn Cycle.free_in(self) -> Int { @pouch?.due_in else 0 }
 
 // How many hours her eggs would wait for his pouch. It's negative if his pouch would do the
 // waiting.
-pub fn Cycle.lead(self) -> Int { @free_in() - max(@ripe_in, 0) }
+pub fn Cycle.lead(self) -> Int {
+  claim result.abs() == @clocks().hours_apart()
+  claim (result > 0) == @clocks().is_she_ahead()
+
+  @free_in() - max(@ripe_in, 0)
+}
+
+// The two clocks by themselves, for the claims about timing. His is at zero while his pouch is
+// empty.
+pub spec data Clocks { hers: Int, his: Int }
+
+pub spec fn Cycle.clocks(self) -> Clocks { Clocks { hers: @ripe_in, his: @pouch?.due_in else 0 } }
+
+// The clocks at the next dawn, with neither hurried or held back. Hers starts afresh if her eggs
+// have been ripe for two dawns.
+pub spec fn Cycle.clocks_tomorrow(self) -> Clocks {
+  today = @clocks()
+  Clocks {
+    hers: if today.hers <= -24 { @pace.egg_hours } else { today.hers - 24 },
+    his: max(today.his - 24, 0),
+  }
+}
+
+pub spec fn Clocks.are_both_ready(self) -> Bool { @hers <= 0 and @his == 0 }
+pub spec fn Clocks.is_she_ahead(self) -> Bool { max(@hers, 0) < @his }
+pub spec fn Clocks.hours_apart(self) -> Int { (@his - max(@hers, 0)).abs() }
+
+// Each has moved toward the other by as many of its `hours` as are any use. While both are at work
+// they move alike, and otherwise only the one who isn't ready moves, to within an hour.
+pub spec fn Clocks.are_adjusted(self, before: Clocks, hours: Int) -> Bool {
+  apart = before.hours_apart()
+  if before.his == 0 {
+    return self == Clocks { hers: max(before.hers - hours, 1), his: 0 }
+  }
+
+  if before.hers <= 0 {
+    return self == Clocks { hers: before.hers, his: max(before.his - hours, 1) }
+  }
+
+  @hers + @his == before.hers + before.his
+    and @hours_apart() == max(apart - 2 * hours, apart % 2)
+    and (@hours_apart() == 0 or @is_she_ahead() == before.is_she_ahead())
+}
 
 // These two go from 0 to 1, and are only for drawing.
 pub fn Cycle.ripeness(self) -> F64 { share_done(@ripe_in, @pace.egg_hours) }
@@ -47,20 +89,17 @@ pub fn Cycle.gestation(self) -> F64 {
 fn share_done(left: Int, whole: Hours) -> F64 { (1.0 - F64(left) / F64(whole)).clamp(0.0, 1.0) }
 
 // How many dawns it takes for this many hours to go by.
-pub fn dawns_in(hours: Int) -> Int { hours.ceil_div(hours_a_day) }
+pub fn dawns_in(hours: Int) -> Int {
+  claim 24 * (result - 1) < hours <= 24 * result
+
+  hours.ceil_div(hours_a_day)
+}
 
 // What happened between one dawn and the next.
 pub data Night { birth: Birth?, were_eggs_dropped: Bool }
 
-// A day has gone by on both clocks, and neither has been hurried or held back.
-pub spec fn Cycle.is_a_day_after(self, before: Cycle) -> Bool {
-  ripe_in = before.ripe_in - hours_a_day
-  @free_in() == max(before.free_in() - hours_a_day, 0)
-    and @ripe_in == if ripe_in > -hours_eggs_keep { ripe_in } else { before.pace.egg_hours }
-}
-
 pub fn Cycle.pass_night(edit self) -> Night {
-  claim @is_a_day_after(old self)
+  claim @clocks() == old @clocks_tomorrow()
   claim @eggs_received == old @eggs_received
   claim @young_born == old @young_born + (result.birth?.young else 0)
   claim (result.birth is not none) == (old @pouch is not none and @pouch is none)
@@ -107,6 +146,7 @@ pub fn Cycle.meet(edit self, clutch: Eggs, max_hours: Size) -> Exchange {
 
   // And it does bring them closer, unless they're within an hour already.
   claim if max_hours > 0 and old @lead().abs() > 1 { @lead().abs() < old @lead().abs() }
+  claim if result is :adjusted(_, _) { @clocks().are_adjusted(old @clocks(), max_hours) }
 
   if @is_ripe() and @pouch is none {
     @eggs_received += clutch

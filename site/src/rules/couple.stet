@@ -1,5 +1,5 @@
 // A day in the life of a couple. This is where swimming, dancing and breeding come together.
-import ./breeding { Cycle, Eggs, Exchange, Night, hours_a_day }
+import ./breeding { Clocks, Cycle, Eggs, Exchange, Night }
 import ./dance
 import ./point { Point }
 import ./seahorse { Outing, Seahorse }
@@ -27,6 +27,10 @@ pub data Day {
   after: Couple,
 }
 
+pub spec fn Day.eggs_passed(self) -> Int? {
+  if @dance?.exchange is some(:eggs_passed(eggs)) { Int(eggs) } else { none }
+}
+
 pub type Meeting = danced | near_miss | apart
 
 pub fn Day.meeting(self) -> Meeting {
@@ -52,27 +56,57 @@ pub fn Couple.live_day(self, habitat: Habitat) -> Day {
   claim if result.dance is some(danced) { danced.familiarity == @familiarity }
 
   // Without a meeting, nobody's timing is adjusted.
-  claim if not have_met { result.after.cycle.is_a_day_after(@cycle) }
+  spec at_dawn = @cycle.clocks_tomorrow()
+  spec clocks = result.after.cycle.clocks()
+  claim if not have_met { clocks == at_dawn }
+  claim result.after.cycle.pace == @cycle.pace
+  claim result.night.were_eggs_dropped == (@cycle.ripe_in <= -24)
+
+  // Each minute of a dance lets each move by an hour, and the day reports what they did move by.
+  claim if result.dance?.exchange is some(:adjusted(hers, his)) {
+    clocks.are_adjusted(at_dawn, dance.minutes(@familiarity))
+      and clocks == Clocks { hers: at_dawn.hers + hers, his: at_dawn.his + his }
+  }
+
+  // That never leaves them further out of step, and brings them closer unless they're within an
+  // hour.
+  claim if result.dance?.exchange is some(:adjusted(_, _)) {
+    clocks.hours_apart() <= at_dawn.hours_apart()
+      and (clocks.hours_apart() < at_dawn.hours_apart() or at_dawn.hours_apart() <= 1)
+  }
 
   // He receives eggs only at a meeting, and only if his last brood has been born by that dawn.
   claim if result.after.cycle.eggs_received != @cycle.eggs_received {
     have_met and (@cycle.pouch is none or result.night.birth is not none)
   }
 
-  // Eggs that are ripe at a meeting always pass, if his pouch is free by then.
-  spec are_both_ready =
-    -hours_a_day < @cycle.ripe_in <= hours_a_day and @cycle.free_in() <= hours_a_day
-  claim if have_met and are_both_ready { result.dance?.exchange is some(:eggs_passed(_)) }
+  // They pass exactly when they're ripe at a meeting and his pouch is free, and both then start
+  // afresh. Each step of her energy adds 20 to the clutch.
+  spec passed = result.eggs_passed()
+  claim (passed is not none) == (have_met and at_dawn.are_both_ready())
+  claim if passed is some(eggs) {
+    eggs == 60 + 20 * @her.energy
+      and clocks == Clocks { hers: @cycle.pace.egg_hours, his: @cycle.pace.brood_hours }
+  }
 
-  // The totals change only by what the day reports, and a pouch that was full keeps its own eggs.
-  spec passed = if result.dance?.exchange is some(:eggs_passed(eggs)) { Int(eggs) } else { 0 }
-  claim result.after.cycle.eggs_received == @cycle.eggs_received + passed
+  // The totals change only by what the day reports.
+  claim result.after.cycle.eggs_received == @cycle.eggs_received + (passed else 0)
   claim result.after.cycle.young_born == @cycle.young_born + (result.night.birth?.young else 0)
-  claim if @cycle.pouch is some(brood) {
-    match result.night.birth {
-      some(birth) => birth.young <= brood.eggs
-      none => result.after.cycle.pouch?.eggs == brood.eggs
-    }
+
+  // A brood is born when it's due, with all its living young, who never outnumber its eggs.
+  claim (result.night.birth is not none) == (0 < @cycle.clocks().his <= 24)
+  claim if result.night.birth is some(birth) {
+    birth.eggs == @cycle.pouch?.eggs
+      and birth.young == @cycle.pouch?.living
+      and birth.young <= birth.eggs
+  }
+
+  // A pouch keeps its own eggs, and loses young only on a hard day, when a tenth are lost.
+  claim if result.after.cycle.pouch is some(brood) {
+    living = passed else @cycle.pouch?.living else 0
+    brood.eggs == (passed else @cycle.pouch?.eggs else 0)
+      and brood.living
+        == if result.him.is_easy(@him.home) { living } else { living - living.ceil_div(10) }
   }
 
   // Neither gets anywhere except by swims that are within its own reach.

@@ -28,6 +28,14 @@ test "a couple who meet dance, adjust, eat and go home" {
   expect day.her.has_eaten and day.after.her.is_home() and day.after.her.energy == 3
 }
 
+test "each minute of a dance moves each clock by an hour" {
+  for (familiarity, hours) in [(1, 2), (2, 3), (4, 5), (7, 6), (15, 7), (16, 9), (27, 9)] {
+    day = Couple { ..pair(), familiarity }.live_day(meadow(bridge))
+    expect day.dance?.exchange == :adjusted(hours, -hours)
+    expect (day.after.cycle.ripe_in, day.after.cycle.free_in()) == (96 + hours, 176 - hours)
+  }
+}
+
 test "a gap in the grass is a near miss, and a wide one keeps them apart" {
   near = pair().live_day(meadow([350, 400, 650]))
   expect near.meeting() == :near_miss and near.gap_in_centimeters() == 25

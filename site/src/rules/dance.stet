@@ -11,10 +11,14 @@ pub table Figure | title: Str    | needs: Int | minutes: Int | description: Str 
 }
 
 pub fn figures(familiarity: Size) -> List<Figure> {
+  claim every figure: Figure { result.has(figure) == (figure.needs <= familiarity) }
+
   Figure.all.filter(figure => figure.needs <= familiarity)
 }
 
 pub fn minutes(familiarity: Size) -> Size {
+  claim result == figures(familiarity).sum(figure => figure.minutes)
+
   var total = 0
   for figure in Figure.all {
     if figure.needs <= familiarity { total += figure.minutes }
@@ -27,6 +31,12 @@ pub proof fn dances_only_grow(earlier: Size, later: Size) {
   require earlier <= later
   claim 0 < minutes(earlier) <= minutes(later)
   claim every figure in figures(earlier) { figures(later).has(figure) }
+
+  // And they do grow, from 2 minutes to 9, with each figure that's learned.
+  claim minutes(0) == 2 and (later < 16 or minutes(later) == 9)
+  claim every figure: Figure {
+    if earlier < figure.needs <= later { minutes(earlier) < minutes(later) }
+  }
 }
 
 test "strangers only brighten, and old partners dance all six figures" {

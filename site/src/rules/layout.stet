@@ -22,6 +22,10 @@ pub fn Piece.stream(self) -> Stream {
 
 pub data Layout is Json { pieces: List<Piece> = [] }
 
+pub spec fn Layout.has_at(self, kind: Kind, place: Point) -> Bool {
+  any piece in @pieces { piece.kind == kind and piece.at == place }
+}
+
 pub fn Layout.of_kind(self, kind: Kind) -> List<Piece> {
   @pieces.filter(piece => piece.kind == kind)
 }

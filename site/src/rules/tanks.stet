@@ -58,6 +58,23 @@ pub fn Tank.tide(self, day: Int) -> Flow {
 }
 
 pub fn Tank.habitat(self, layout: Layout, day: Int) -> Habitat {
+  // The perches are the residents' homes and the keeper's grass, and nothing else.
+  claim every place: Point {
+    result.perches.has(place)
+      == (layout.has_at(:grass, place)
+        or any couple in @couples() { couple.her.home == place or couple.him.home == place })
+  }
+
+  claim every place: Point { result.feeders.has(place) == layout.has_at(:feeder, place) }
+
+  // The water has that day's tide, the tank's own streams, and one for each of the keeper's
+  // currents.
+  claim result.water.tide == @tide(day)
+  claim result.water.streams
+    == outflows(self) + layout.pieces
+      .filter(piece => piece.kind == :current)
+      .map(piece => Stream { center: piece.at, flow: if piece.flows_left { -45 } else { 45 } })
+
   homes = @couples().flat_map(couple => [couple.her.home, couple.him.home])
   Habitat {
     perches: homes + layout.of_kind(:grass).map(piece => piece.at),

@@ -88,6 +88,14 @@ pub fn Tank.habitat(self, layout: Layout, day: Int) -> Habitat {
 
 // The couples as they are when a season opens.
 pub fn Tank.couples(self) -> List<Couple> {
+  claim every couple in result {
+    couple.her.perch == couple.her.home
+      and couple.him.perch == couple.him.home
+      and couple.familiarity == 0
+      and couple.cycle.young_born == 0
+      and couple.cycle.eggs_received == 60
+  }
+
   match self {
     :first_light => [
       couple(resident("Juno", 12, 160, 350, 170), resident("Pip", 44, 840, 330, 160), 168, 216),

@@ -26,6 +26,8 @@ pub spec fn Layout.has_at(self, kind: Kind, place: Point) -> Bool {
   any piece in @pieces { piece.kind == kind and piece.at == place }
 }
 
+pub spec fn Layout.count(self, kind: Kind) -> Int { @pieces.count(piece => piece.kind == kind) }
+
 pub fn Layout.of_kind(self, kind: Kind) -> List<Piece> {
   @pieces.filter(piece => piece.kind == kind)
 }
@@ -34,6 +36,8 @@ pub fn Layout.find(self, id: Int) -> Piece? { @pieces.first_where(piece => piece
 
 // The id is the lowest that's free.
 pub fn Layout.new_piece(self, kind: Kind, at: Point) -> Piece {
+  claim every other in @pieces { other.id != result.id }
+
   var id = 1
   while @find(id) is not none { id += 1 }
 

@@ -11,11 +11,30 @@ pub data Plan is Json { past: List<Layout> = [], layout: Layout = Layout {} }
 pub type Refusal = none_left(kind: Kind) | in_use(by: Text)
 
 pub fn spare(season: Season, layout: Layout, kind: Kind) -> Int {
+  claim result == max(season.tank.supply(kind) - layout.count(kind), 0)
+
   max(season.tank.supply(kind) - layout.of_kind(kind).size, 0)
+}
+
+// It's grass, and a seahorse who couldn't get home is spending the night on it.
+spec fn is_in_use(piece: Piece, season: Season) -> Bool {
+  piece.kind == :grass and any couple in season.couples {
+    (couple.her.perch == piece.at and couple.her.home != piece.at)
+      or (couple.him.perch == piece.at and couple.him.home != piece.at)
+  }
+}
+
+// Nobody is left asleep in open water.
+spec fn keeps_sleepers_perched(before: Layout, after: Layout, season: Season) -> Bool {
+  every piece in before.pieces {
+    if is_in_use(piece, season) { after.pieces.has(piece) }
+  }
 }
 
 // Grass can't be taken from under a seahorse who's spending the night on it.
 pub fn check_free(season: Season, piece: Piece) {
+  claim fails == is_in_use(piece, season)
+
   if piece.kind != :grass { return }
   for sleeper in season.couples.flat_map(couple => [couple.her, couple.him]) {
     if sleeper.perch == piece.at and not sleeper.is_home() { fail Refusal.in_use(sleeper.name) }
@@ -24,29 +43,69 @@ pub fn check_free(season: Season, piece: Piece) {
 
 // Adds a piece, or changes the one that has its id.
 pub fn Plan.put(edit self, season: Season, piece: Piece) {
-  match @layout.find(piece.id) {
-    some(before) => check_free(season, before)
-    none => if spare(season, @layout, piece.kind) == 0 { fail Refusal.none_left(piece.kind) }
+  claim @past == old @past
+  claim if fails { @layout == old @layout } else { @layout.pieces.has(piece) }
+  claim every other in old @layout.pieces { other.id == piece.id or @layout.pieces.has(other) }
+  claim every other in @layout.pieces { other == piece or old @layout.pieces.has(other) }
+  claim keeps_sleepers_perched(old @layout, @layout, season)
+  claim every kind: Kind {
+    @layout.count(kind) <= max(season.tank.supply(kind), old @layout.count(kind))
   }
 
+  // It's refused only for a sleeper, or when it would be one more than the tank supplies.
+  spec replaced = old @layout.find(piece.id)
+  spec disturbs_sleeper = replaced is some(other) and is_in_use(other, season)
+  spec has_run_out = old @layout.count(piece.kind) >= season.tank.supply(piece.kind)
+  claim fails == (disturbs_sleeper or (has_run_out and replaced?.kind != piece.kind))
+
+  before = @layout.find(piece.id)
+  if before is some(moved) { check_free(season, moved) }
+  is_new = before?.kind != piece.kind
+  if is_new and spare(season, @layout, piece.kind) == 0 { fail Refusal.none_left(piece.kind) }
   @layout.put(piece)
 }
 
-pub fn Plan.remove(edit self, season: Season, piece: Piece) {
-  check_free(season, piece)
-  @layout.remove(piece.id)
+pub fn Plan.remove(edit self, season: Season, id: Int) {
+  spec before = old @layout
+  claim @past == old @past
+  claim fails == any piece in before.pieces { piece.id == id and is_in_use(piece, season) }
+  claim if fails { @layout == before }
+  claim if succeeds {
+    @layout.pieces == before.pieces.filter(piece => piece.id != id)
+  }
+
+  claim keeps_sleepers_perched(before, @layout, season)
+
+  for piece in @layout.pieces {
+    if piece.id == id { check_free(season, piece) }
+  }
+
+  @layout.remove(id)
 }
 
 // Lets `count` days go by, or as many as the season has left.
 pub fn Plan.pass_days(edit self, count: Size) {
+  claim @layout == old @layout and @past.size == min(old @past.size + count, 28)
+  claim every i, layout in @past { layout == (old @past.get(i) else @layout) }
+
   @past.grow_by(min(count, season_days - @past.size), @layout)
 }
 
 // Goes back to just before the dawn of `day`, with the tank as it was then.
 pub fn Plan.rewind(edit self, day: Int) {
+  claim if 1 <= day <= old @past.size {
+    @past + [@layout] == (old @past)[..day]
+  } else {
+    self == old self
+  }
+
   @layout = @past.get(day - 1) else return
   @past.truncate(day - 1)
 }
 
 // Begins a new season, with the tank as it is now.
-pub fn Plan.start_again(edit self) { @past.clear() }
+pub fn Plan.start_again(edit self) {
+  claim @past.is_empty() and @layout == old @layout
+
+  @past.clear()
+}

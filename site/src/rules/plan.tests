@@ -1,5 +1,7 @@
+import ./layout { nearest_spot }
 import ./point { Point }
 import ./samples { arranged, solution }
+import ./tanks { Tank }
 
 const middle = Point { x: 500, y: 300 }
 
@@ -11,8 +13,14 @@ test "a tank takes only as many pieces as it supplies, but they can still be mov
   expect plan.put(season, plan.layout.new_piece(:feeder, middle)) fails :none_left(:feeder)
   plan.put(season, Piece { ..feeder, at: Point { x: 1, y: 2 } })
   expect plan.layout.pieces.map(piece => piece.at.x) == [1]
-  plan.remove(season, feeder)
+  plan.remove(season, feeder.id)
   expect spare(season, plan.layout, :feeder) == 1
+}
+
+test "a piece can't be turned into a kind that has run out" {
+  var plan = Plan { layout: solution(:first_light) }
+  disguised = Piece { ..plan.layout.pieces[0], kind: :feeder }
+  expect plan.put(Season(:first_light, []), disguised) fails :none_left(:feeder)
 }
 
 test "grass that a seahorse is sleeping on stays where it is" {
@@ -21,9 +29,9 @@ test "grass that a seahorse is sleeping on stays where it is" {
   plan.pass_days(1)
   season = Season(:outflow, plan.past)
   tuft = plan.layout.pieces[1]
-  expect plan.remove(season, tuft) fails :in_use("Iris")
+  expect plan.remove(season, tuft.id) fails :in_use("Iris")
   expect plan.put(season, Piece { ..tuft, at: middle }) fails :in_use("Iris")
-  plan.remove(season, plan.layout.pieces[0])
+  plan.remove(season, plan.layout.pieces[0].id)
 }
 
 test "days stop passing at the end of the season" {
@@ -45,4 +53,49 @@ test "rewinding brings back that day's tank, and starting again keeps today's" {
 
   plan.rewind(3)
   expect plan == Plan { past: [Layout {}, Layout {}] }
+}
+
+type Move =
+  | add(Kind, Point)
+  | shift(piece: u8, right: i8)
+  | remove(piece: u8)
+  | pass_day
+  | rewind(day: u8)
+  | start_again
+
+type Moves = List<Move> where it.size <= 30
+
+fn make(move: Move, edit plan: Plan, season: Season) {
+  pieces = copy plan.layout.pieces
+  match move {
+    :add(kind, at) => plan.put(season, plan.layout.new_piece(kind, nearest_spot(at.x, at.y)))
+    :shift(position, right) => if pieces.get(position % 6) is some(piece) {
+      plan.put(season, Piece { ..piece, at: nearest_spot(piece.at.x + right, piece.at.y) })
+    }
+    :remove(position) => if pieces.get(position % 6) is some(piece) {
+      plan.remove(season, piece.id)
+    }
+    :pass_day => plan.pass_days(1)
+    :rewind(day) => plan.rewind(day % 6)
+    :start_again => plan.start_again()
+  }
+}
+
+// It begins with Iris stranded on a tuft, so that many of the moves have a sleeper to disturb.
+test "whatever the keeper does, everyone has a perch and the supplies hold" (moves: Moves) {
+  tank = Tank.outflow
+  var plan = Plan { layout: arranged([(300, 340), (520, 340)]) }
+  plan.pass_days(1)
+  for move in moves {
+    season = Season(tank, plan.past)
+    _ = make(move, edit plan, season) catch _ { continue }
+
+    perches = tank.habitat(plan.layout, 1).perches
+    for couple in Season(tank, plan.past).couples {
+      expect perches.has(couple.her.perch) and perches.has(couple.him.perch)
+    }
+
+    expect Kind.all.all(kind => plan.layout.of_kind(kind).size <= tank.supply(kind))
+    expect Set.of(plan.layout.pieces.map(piece => piece.id)).size == plan.layout.pieces.size
+  }
 }

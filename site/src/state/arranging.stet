@@ -109,8 +109,8 @@ pub fn turn_around() {
 }
 
 pub fn remove() {
-  piece = @selected else return
-  keeper.revise(plan => plan.remove(keeper.season, piece)) catch refusal { return explain(refusal) }
+  id = @selected?.id else return
+  keeper.revise(plan => plan.remove(keeper.season, id)) catch refusal { return explain(refusal) }
   let_go()
   Window.focus("tank")
 }

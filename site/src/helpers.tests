@@ -2,6 +2,7 @@
 import json
 import test_tabs { BrowserTab, css, open_blank_tab }
 import ./rules/layout { Layout }
+import ./rules/plan { Plan }
 import ./rules/tanks { Tank }
 
 // Moves the pointer to a place in the tank, given in the tank's own millimeters.
@@ -20,10 +21,10 @@ pub fn pieces(tab: BrowserTab) -> List<Text> {
   })
 }
 
-// Opens the page on the first day in a tank that's been arranged already.
-pub fn open_tank(tank: Tank, layout: Layout) -> BrowserTab {
+// Opens the page in a tank that's been arranged already, after the days in `past`.
+pub fn open_tank(tank: Tank, layout: Layout, past: List<Layout> = []) -> BrowserTab {
   tab = open_blank_tab()
-  saved = json.fill(`{"tank": ?, "progress": [[?, {"plan": {"layout": ?}}]]}`, tank, tank, layout)
+  saved = json.fill(`{"tank": ?, "progress": [[?, {"plan": ?}]]}`, tank, tank, Plan { past, layout })
   tab.store(:local, "seahorses", saved)
   tab.visit("/")
   tab

@@ -1,6 +1,8 @@
 // Layouts that several files' tests share.
 import ./layout { Kind, Layout, Piece }
+import ./plan { Plan }
 import ./point { Point }
+import ./season { Season, season_days }
 import ./tanks { Tank }
 
 // Every current here flows to the left.
@@ -37,4 +39,22 @@ pub fn solution(tank: Tank) -> Layout {
       [(530, 390), (550, 370)],
     )
   }
+}
+
+// A whole season in which the keeper often leaves out a tuft, a different one each day. In Spring
+// Tides that gives dances, misses, strandings, births and a lost clutch, on different days for
+// each couple.
+pub fn eventful(tank: Tank) -> List<Layout> {
+  var past = List<Layout>()
+  for day in 0..season_days {
+    var plan = Plan { layout: solution(tank) }
+    if day % 7 >= 3 or 10 <= day < 17 {
+      id = 1 + day % plan.layout.of_kind(:grass).size
+      _ = plan.remove(Season(tank, past), id) catch _ {}
+    }
+
+    past.push(plan.layout)
+  }
+
+  past
 }

@@ -1,7 +1,11 @@
 import test_tabs { BrowserTab, css }
 import ../helpers { open_tank, pieces }
+import ../rules/couple { Day }
 import ../rules/layout { Layout }
-import ../rules/samples { arranged, solution }
+import ../rules/samples { arranged, eventful, solution }
+import ../rules/season { Season }
+import ../rules/tanks { Tank }
+import ../story
 
 with test_tabs
 
@@ -86,4 +90,84 @@ test "each partner's bead shows its own progress, and the hearts grow with the d
   expect tab.attribute(css("[aria-label='Day 1'] g:last-of-type .bead"), "r") == "4.4"
   hearts = [1, 3, 5].map(day => tab.attribute(css("[aria-label='Day {day}'] .danced"), "transform"))
   expect hearts == [some("scale(0.88)"), some("scale(1.01)"), some("scale(1.14)")]
+}
+
+// The numbers of the days on which the couple at `position` has this mark.
+fn row(tab: BrowserTab, position: Int, mark: Str) -> List<Int> {
+  dates = tab.texts(css(".day:has(.column:nth-of-type({position + 1}) {mark}) .date"))
+  dates.map(text => text.replace("›", "").replace("‹", "").trim().to_int() else panic("{text}"))
+}
+
+fn days_when(season: Season, position: Int, holds: fn(Day) -> Bool) -> List<Int> {
+  season.entries.filter(entry => holds(entry.days[position])).map(entry => entry.number)
+}
+
+const past_marks: List<Text> = [
+  ".danced", ".passing", ".near-miss", ".apart", ".born", ".dropped", ".vacant",
+]
+
+fn has_mark(day: Day, mark: Str) -> Bool {
+  match mark {
+    ".danced" => day.dance?.exchange is some(:adjusted(_, _))
+    ".passing" => day.dance?.exchange is some(:eggs_passed(_))
+    ".near-miss" => day.meeting() == :near_miss
+    ".apart" => day.meeting() == :apart
+    ".born" => day.night.birth is not none
+    ".dropped" => day.night.were_eggs_dropped
+    ".vacant" => day.after.cycle.pouch is none and day.night.birth is none
+    else => panic("there's no such mark")
+  }
+}
+
+test "each couple's row shows every meeting, near miss and birth of a season, and no others" {
+  tank = each(Tank.spring_tides, Tank.lagoon)
+  season = Season(tank, eventful(tank))
+  tab = open_tank(tank, Layout {}, past: eventful(tank))
+  for position in 0..season.couples.size {
+    for mark in past_marks {
+      expected = days_when(season, position, day => has_mark(day, mark))
+      expect (mark, row(tab, position, mark)) == (mark, expected)
+    }
+
+    births = season.entries.filter_map(entry => entry.days[position].night.birth)
+    expect tab.texts(css(".column:nth-of-type({position + 1}) .born text"))
+      == births.map(birth => "{birth.young}")
+  }
+
+  // The season has to have each of them for this to show anything.
+  expect past_marks.all(mark => tank == :lagoon or tab.count(css(".day {mark}")) > 0)
+}
+
+test "the diary tells each couple's own story of the day that's picked" {
+  season = Season(:spring_tides, eventful(:spring_tides))
+  tab = open_tank(:spring_tides, Layout {}, past: eventful(:spring_tides))
+  for entry in season.entries {
+    tab.click("Day {entry.number}")
+    for position, day in entry.days {
+      expect tab.texts(css(".entries > :nth-child({position + 1}) li"))
+        == story.tell(day).map(line => line.text)
+    }
+  }
+
+  expect tab.texts(css(".entries h4")) == ["Pearl & Finn", "Saffron & Reed"]
+}
+
+// Pearl's eggs take 120 more hours and Finn's brood 168. Saffron's take 192 and Reed's 144.
+test "each couple has its own expected days, and eggs that are ripe already have none" {
+  tab = open_tank(:spring_tides, Layout {})
+  expect row(tab, 0, ".expected.eggs") == [5] and row(tab, 0, ".expected.birth") == [7]
+  expect row(tab, 1, ".expected.eggs") == [8] and row(tab, 1, ".expected.birth") == [6]
+  for _ in 0..6 { tab.click("Skip a day") }
+  expect row(tab, 0, ".expected.eggs").is_empty() and row(tab, 1, ".expected.birth").is_empty()
+}
+
+test "watching the picked day again shows that day, in that day's tide" {
+  tab = open_tank(:spring_tides, Layout {}, past: List.filled(9, Layout {}))
+  expect tab.is_visible("Tide: 3.6 cm to the left")
+  tab.click("Day 4")
+  tab.click("Watch again")
+  expect tab.is_visible("Day 4 of 28") and tab.is_visible("Tide: 4.8 cm to the right")
+  expect (tab.attribute(css("#tank .tide path:first-child"), "d") else "").starts_with(
+    "M 0 90 q 50"
+  )
 }

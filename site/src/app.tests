@@ -1,4 +1,4 @@
-import test_tabs { css, open_tab }
+import test_tabs { BrowserTab, css, open_tab }
 import ./helpers { open_tank, pieces, point, press_at }
 import ./rules/samples { arranged, solution }
 
@@ -19,6 +19,27 @@ test "the forecast follows a drag, before it's let go" {
   expect tab.texts(css(".tag")) == ["They'll dance here"] and tab.count(css(".reach")) == 0
   expect tab.attribute(css(".routes > g:first-child .route"), "d")
     == "M 160.0 350.0 Q 250.0 291.0 340.0 320.0 Q 430.0 266.0 520.0 300.0"
+}
+
+// The first point of each ring, which lies straight to the right of its perch.
+fn ring_starts(tab: BrowserTab) -> List<Text> {
+  [1, 2].map(n => {
+    ring = css(".routes > g:nth-child({n}) .reach")
+    (tab.attribute(ring, "d") else "").cut_text(" L").0
+  })
+}
+
+// On the first day her reach is 190, and his is 180.
+test "each partner has its own route, and a ring of its own reach where it gives up" {
+  tab = open_tank(:first_light, arranged([(340, 320), (680, 320)]))
+  expect tab.attribute(css(".routes > g:nth-child(2) .route"), "d")
+    == "M 840.0 330.0 Q 760.0 281.0 680.0 320.0"
+  expect ring_starts(tab) == ["M 530.0 320.0", "M 860.0 320.0"]
+
+  // Here they meet, and neither gets to the feeder. The tuft below it is 181 away, so only she
+  // goes.
+  hungry = open_tank(:first_light, arranged([(340, 320), (520, 300), (680, 320)], [(330, 170)]))
+  expect ring_starts(hungry) == ["M 530.0 320.0", "M 700.0 300.0"]
 }
 
 test "the forecast warns of a stranding, and the grass can't then be moved" {
@@ -65,7 +86,7 @@ test "the season ends with its totals, and a way on" {
   tab = open_tank(:spring_tides, solution(:spring_tides))
   for _ in 0..4 { tab.click("Skip a week") }
   expect tab.texts(css(".summary")) == ["600 young were born, after 56 of 56 possible dances."]
-  expect tab.count(css(".won")) == 3
+  expect tab.count(css(".won")) == 3 and tab.texts(css(".reached")) == ["200", "400", "600"]
   tab.click("On to The Lagoon")
   expect tab.count(css(".creature")) == 6 and tab.count(css(".ending")) == 0
 }
@@ -75,6 +96,7 @@ test "a season with no dances says what a star would take" {
   for _ in 0..4 { tab.click("Skip a week") }
   expect tab.texts(css(".summary"))
     == ["30 young were born, after 0 of 28 possible dances. The next star takes 100."]
+  expect tab.count(css(".won")) == 0
   tab.click("Try again")
   expect tab.is_visible("Day 1 of 28")
 }

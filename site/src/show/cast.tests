@@ -1,7 +1,9 @@
+import ../rules/dance
 import ../rules/layout { Layout }
-import ../rules/samples { solution }
+import ../rules/samples { eventful, solution }
 import ../rules/season { Season }
 import ../rules/tanks { Tank }
+import ./timeline { Act }
 
 fn is_same_place(a: [Actor], b: [Actor]) -> Bool {
   for i in 0..a.size {
@@ -61,4 +63,37 @@ test "a couple sits out a figure that it hasn't learned" {
   entry = Season(:first_light, [solution(:first_light)]).entries[0]
   expect on_cue(entry, Cue { act: :dancing(:brightening), progress: 0.5 })[0].pose.at.y == 290.0
   expect on_cue(entry, Cue { act: :dancing(:rise), progress: 0.5 })[0].pose.at.y == 300.0
+}
+
+// A swimmer keeps 14 to the side of its perch, so that its partner can be seen.
+test "everyone is seen at each perch on the way of its own three journeys" {
+  for entry in Season(:lagoon, eventful(:lagoon)).entries {
+    for index, outing in entry.days.flat_map(day => [day.her, day.him]) {
+      for (act, route) in [
+        (Act.seeking, outing.dawn),
+        (Act.foraging, outing.noon),
+        (Act.homing, outing.dusk),
+      ] {
+        for stop in 1..route.swims() {
+          progress = F64(stop) / F64(route.swims())
+          (drawn, perch) = (on_cue(entry, Cue { act, progress })[index].pose.at, route.stops[stop])
+          expect (drawn.x - F64(perch.x)).abs() <= 14.01 and drawn.y.is_near(F64(perch.y), 0.01)
+        }
+      }
+    }
+  }
+}
+
+test "a show has time for each couple's news, figures and eggs, whatever the others do" {
+  for entry in Season(:spring_tides, eventful(:spring_tides)).entries {
+    planned = timeline.acts(entry)
+    acts = planned.map(((act, _)) => act)
+    for day in entry.days {
+      if day.night.birth is not none or day.night.were_eggs_dropped { expect planned[0].1 > 3.0 }
+      if day.dance is some(danced) {
+        expect dance.figures(danced.familiarity).all(figure => acts.has(:dancing(figure)))
+        if danced.exchange is :eggs_passed(_) { expect acts.has(:passing) }
+      }
+    }
+  }
 }

@@ -79,3 +79,18 @@ test "each couple's card has its own forecast" {
   tab.click("Rosa & Kelp")
   expect tab.texts(css(".tag"))[0] == "25 cm apart"
 }
+
+test "the card says when her eggs are ripe, and when his pouch is empty" {
+  tab = open_tank(:first_light, Layout {}, past: List.filled(5, Layout {}))
+  expect tab.texts(css(".clock p")) == ["Her eggs are ripe", "His 34 young are due in 2 d 0 h"]
+  for _ in 0..2 { tab.click("Skip a day") }
+  expect tab.texts(css(".clock p")) == ["Her eggs ripen in 7 d 0 h", "His pouch is empty"]
+}
+
+test "a figure is shown as known just when the next dance will have it" {
+  tab = open_tank(:first_light, solution(:first_light))
+  for known in [1, 1, 2, 2, 3, 3, 3, 4] {
+    expect tab.count(css(".known")) == known
+    tab.click("Skip a day")
+  }
+}

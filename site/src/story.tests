@@ -1,0 +1,32 @@
+import ./rules/breeding { Pace }
+import ./rules/samples { solution }
+import ./rules/season { Season }
+
+fn texts(lines: [Line]) -> List<Text> { lines.map(line => line.text) }
+
+fn cycle(ripe_in: Int, due_in: Int) -> Cycle {
+  Cycle(Pace { egg_hours: 168, brood_hours: 216 }, ripe_in, due_in, 60)
+}
+
+test "clocks are said to be in step only within an hour" {
+  expect [100, 101, 99].all(hours => timing(cycle(hours, 100)) == "Their clocks are in step.")
+  expect timing(cycle(98, 100)) == "Her eggs are 2 hours ahead."
+  expect timing(cycle(102, 100)) == "His pouch is 2 hours ahead."
+}
+
+// They start their second round 48 hours apart, and four dances of 6 minutes close that gap.
+test "a couple in step say so, and a later birth tells of its own eggs" {
+  season = Season(:first_light, List.filled(15, solution(:first_light)))
+  expect texts(tell(season.entries[12].days[0]))
+    == ["They dance for 7 minutes.", "They're in step already."]
+  expect texts(waking(season.entries[14].days[0]))
+    == ["Pip gives birth to 120 young, from 120 eggs."]
+}
+
+test "a stranded father is named" {
+  var day = copy Season(:first_light, [solution(:first_light)]).entries[0].days[0]
+  day.after.him.perch = day.him.noon.end()
+  expect texts(hardships(day)) == ["Pip can't get home."]
+  day.after.her.perch = day.her.noon.end()
+  expect texts(hardships(day)) == ["Juno and Pip can't get home."]
+}

@@ -1,5 +1,6 @@
 import test_tabs { css, open_blank_tab, open_tab }
-import ../helpers { pieces, point, press_at }
+import ../helpers { open_tank, pieces, point, press_at }
+import ../rules/samples { arranged }
 
 with test_tabs
 
@@ -30,6 +31,11 @@ test "a piece can't be dragged out of the tank" {
   point(tab, -10, -20)
   tab.pointer_up()
   expect pieces(tab) == ["Grass, 4 cm across and 17 cm down"]
+  for _ in 0..20 {
+    for key in ["shift+right", "shift+down"] { tab.press(key) }
+  }
+
+  expect pieces(tab) == ["Grass, 96 cm across and 42 cm down"]
 }
 
 test "the last piece of a kind is followed by an explanation, and removing one frees it" {
@@ -53,6 +59,28 @@ test "a piece can be placed, moved and turned without a pointer" {
   expect pieces(tab) == ["Current to the right, 49 cm across and 25 cm down"]
   tab.click("Turn around")
   expect pieces(tab) == ["Current to the left, 49 cm across and 25 cm down"]
+  tab.click("Turn around")
+  for key in ["shift+right", "down"] { tab.press_in(css(".handle"), key) }
+  expect pieces(tab) == ["Current to the right, 54 cm across and 26 cm down"]
+}
+
+test "the keys can't move or remove grass from under a sleeper either" {
+  tufts = arranged([(300, 340), (520, 340)])
+  tab = open_tank(:outflow, tufts, past: [tufts])
+  before = pieces(tab)
+  tab.press_in(css("#piece-2"), each("left", "delete"))
+  expect tab.is_visible("Iris is sleeping on that grass, so it has to stay for now.")
+  expect pieces(tab) == before and tab.is_disabled("Undo")
+}
+
+test "the number keys choose each kind of piece" {
+  tab = open_tab("/")
+  for key in ["3", "2", "1"] {
+    tab.press(key)
+    tab.press_in(css("#tank"), "enter")
+  }
+
+  expect pieces(tab).map(name => name.cut(',').0) == ["Feeder", "Current to the right", "Grass"]
 }
 
 test "a second finger is ignored, and a touch that's canceled leaves nothing behind" {
@@ -63,6 +91,7 @@ test "a second finger is ignored, and a touch that's canceled leaves nothing beh
   held = pieces(tab)
   tab.finger_down(css("#tank"), 500.0, 250.0, finger: 2)
   tab.finger_move(css("#tank"), 550.0, 250.0, finger: 2)
+  tab.finger_up(finger: 2)
   expect held.size == 1 and pieces(tab) == held
   tab.cancel_touch()
   expect pieces(tab).is_empty() and tab.is_disabled("Undo")

@@ -1,4 +1,5 @@
-import test_tabs { css, open_blank_tab, open_tab, wait }
+import random
+import test_tabs { BrowserTab, css, open_blank_tab, open_tab, wait }
 import ../helpers { open_tank, pieces }
 import ../rules/samples { solution }
 
@@ -40,4 +41,92 @@ test "no run of random steps breaks the page" {
   tab = open_tank(chosen, solution(chosen))
   tab.set_frame_rate(2)
   tab.run_random_steps(60)
+}
+
+test "a tank keeps the most stars that it has ever earned" {
+  tab = open_tank(:first_light, solution(:first_light))
+  expect tab.count(css(".earned")) == 0
+  for _ in 0..3 { tab.click("Skip a week") }
+  expect tab.texts(css(".young b")) == ["180"] and tab.texts(css(".earned")) == ["★"]
+  tab.click("Start the season again")
+  tab.click("Skip a week")
+  tab.reload()
+  expect tab.texts(css(".young b")) == ["60"] and tab.texts(css(".earned")) == ["★"]
+}
+
+type Step = plant | skip_day | start_again | undo | redo | reload | visit(is_lagoon: Bool)
+
+data Scene { day: Int = 1, tufts: Int = 0 }
+
+// What the keeper expects of two tanks, with plain stacks for Undo and Redo.
+type Model {
+  is_lagoon: Bool = false,
+  open: Scene = Scene {},
+  other: Scene = Scene {},
+  undone: List<Scene> = [],
+  earlier: List<Scene> = [],
+}
+
+fn Model.change(edit self, next: Scene) {
+  if next == @open { return }
+  @earlier.push(@open)
+  (@open, @undone) = (next, [])
+}
+
+fn Model.follow(edit self, step: Step) {
+  match step {
+    :plant =>
+      @change(Scene { ..@open, tufts: min(@open.tufts + 1, if @is_lagoon { 7 } else { 5 }) })
+    :skip_day => @change(Scene { ..@open, day: @open.day + 1 })
+    :start_again => @change(Scene { ..@open, day: 1 })
+    :undo => if @earlier.pop() is some(scene) { @undone.push(replace(edit @open, scene)) }
+    :redo => if @undone.pop() is some(scene) { @earlier.push(replace(edit @open, scene)) }
+    :reload => (@earlier, @undone) = ([], [])
+    :visit(is_lagoon) => if is_lagoon != @is_lagoon {
+      self = Model { is_lagoon, open: @other, other: @open }
+    }
+  }
+}
+
+fn perform(tab: BrowserTab, step: Step) {
+  match step {
+    :plant => tab.press_in(css("#tank"), "enter")
+    :skip_day => tab.click("Skip a day")
+    :start_again => if tab.is_enabled("Start the season again") {
+      tab.click("Start the season again")
+    }
+    :undo => tab.press("ctrl+z")
+    :redo => tab.press("ctrl+shift+z")
+    :reload => tab.reload()
+    :visit(is_lagoon) => tab.click(if is_lagoon { "The Lagoon" } else { "First Light" })
+  }
+}
+
+fn expect_page_to_follow(steps: [Step]) {
+  tab = open_tab("/")
+  var model = Model {}
+  for step in steps {
+    perform(tab, step)
+    model.follow(step)
+    expect tab.is_visible("Day {model.open.day} of 28") and pieces(tab).size == model.open.tufts
+    expect tab.is_disabled("Undo") == model.earlier.is_empty()
+    expect tab.is_disabled("Redo") == model.undone.is_empty()
+  }
+}
+
+// Opening a page is slow, so this takes a few long walks. The steps that end a history are rarer.
+test "saving, Undo and Redo agree with plain stacks" {
+  set_time_limit(120s)
+  common: List<Step> = [:plant, :skip_day, :undo, :redo]
+  choices = common + common + [:start_again, :reload, :visit(false), :visit(true)]
+  var rng = random.new(each(0..3))
+  expect_page_to_follow(List.filled_by(60, _ => choices[rng.below(choices.size)]))
+}
+
+test "Undo outlasts a press on the open tank's tab, and a new step ends Redo" {
+  expect_page_to_follow([:plant, :skip_day, :visit(false), :undo, :undo, :redo, :skip_day, :redo])
+}
+
+test "a tuft too many is refused, and isn't a step to undo" {
+  expect_page_to_follow(List.filled(6, Step.plant) + [:undo])
 }

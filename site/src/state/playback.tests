@@ -89,6 +89,11 @@ test "watching a day again shows its own tank, and lets no time pass" {
   wait(10s)
   expect tab.count(css(".grass")) == 1 and tab.is_visible("Day 2 of 28")
   expect tab.is_visible("Watch the dawn")
+
+  // The days that are watched after it do keep going.
+  tab.click("Watch the dawn")
+  wait(10s)
+  expect tab.is_visible("Stop watching") and tab.is_visible("Day 3 of 28")
 }
 
 test "newborns are seen at a birth, and eggs when they pass" {

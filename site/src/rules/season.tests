@@ -1,7 +1,7 @@
 import ./layout { Kind, nearest_spot }
 import ./point { Point }
 import ./seahorse { Outing }
-import ./samples { solution }
+import ./samples { eventful, solution }
 
 fn left_alone(tank: Tank, layout: Layout) -> Season {
   Season(tank, List.filled(season_days, layout))
@@ -32,6 +32,39 @@ test "the first clutch is lost without the early dances, and passed on with them
 
 test "the tide runs one way for a week, and then the other" {
   expect [1, 2, 4, 8, 11, 15].map(day => Tank.spring_tides.tide(day)) == [0, 18, 48, 0, -48, 0]
+  for tank in Tank.all {
+    for day in 1..=21 { expect tank.tide(day + 7) == -tank.tide(day) }
+  }
+}
+
+test "a star takes 100 young for each couple" {
+  tank = Tank.all[each(0..4)]
+  for stars in 1..=3 {
+    young = 100 * stars * tank.couples().size
+    expect tank.stars(young - 1) == stars - 1 and tank.stars(young) == stars
+  }
+}
+
+test "the tanks' own streams leave no way around the outflow, and run both ways in the lagoon" {
+  outflow = Tank.outflow.habitat(Layout {}, 1).water
+  for y in 170..=420 { expect outflow.flow_at(Point { x: 500, y }) == 90 }
+
+  lagoon = Tank.lagoon.habitat(Layout {}, 1).water
+  expect lagoon.flow_at(Point { x: 330, y: 170 }) == 50
+  expect lagoon.flow_at(Point { x: 670, y: 390 }) == -50
+}
+
+// Only layouts are saved, so a change that moves these figures also changes people's saved seasons.
+// They're a record of what the rules gave, and weren't worked out by hand.
+test "saved seasons come out as they did" {
+  outcomes = Tank.all.map(tank => {
+    season = Season(tank, eventful(tank))
+    outings = season.entries.flat_map(entry => entry.days.flat_map(day => [day.her, day.him]))
+    swims = outings.sum(outing => outing.dawn.swims() + outing.noon.swims() + outing.dusk.swims())
+    (season.young_born(), season.dances(), swims)
+  })
+
+  expect outcomes == [(48, 3, 60), (43, 3, 80), (339, 44, 507), (730, 73, 790)]
 }
 
 // The push on a swim, worked out apart from the rules: in floats, and from many more samples.

@@ -24,7 +24,8 @@ pub fn pieces(tab: BrowserTab) -> List<Text> {
 // Opens the page in a tank that's been arranged already, after the days in `past`.
 pub fn open_tank(tank: Tank, layout: Layout, past: List<Layout> = []) -> BrowserTab {
   tab = open_blank_tab()
-  saved = json.fill(`{"tank": ?, "progress": [[?, {"plan": ?}]]}`, tank, tank, Plan { past, layout })
+  saved =
+    json.fill(`{"tank": ?, "progress": [[?, {"plan": ?}]]}`, tank, tank, Plan { past, layout })
   tab.store(:local, "seahorses", saved)
   tab.visit("/")
   tab

@@ -118,6 +118,8 @@ fn forage(from: Point, habitat: Habitat, reach: Reach) -> Route {
   feeder = habitat.feeders.min_by(place => place.squared_distance(from)) else return route
   for turn in 0..swims_at_noon {
     invariant route.swims() <= turn and route.heads_for(feeder, habitat, reach)
+
+    // It has swum on only from perches that had no food.
     invariant every i in 1..route.stops.size { not is_fed_at(route.stops[i - 1], habitat) }
     invariant route.swims() == turn
       or is_fed_at(route.end(), habitat)

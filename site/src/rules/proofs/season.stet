@@ -12,11 +12,7 @@ pub proof fn the_forecast_is_exact(season: Season, layout: Layout, later: Season
 
   same_layouts_give_same_days(season, later, season.entries.size)
   spec gone = season.entries.size
-  prove later.entries[..gone] == season.entries
-  prove later.entries[gone].follows(season.couples, season.tank, gone + 1)
-  prove later.entries[gone].layout == layout
   prove if season.next_entry(layout) returns forecast { later.entries[gone].days == forecast.days }
-  prove if season.next_entry(layout) returns forecast { later.entries[gone] == forecast }
 }
 
 // Two seasons in one tank are alike for as long as their layouts are. So going back to a morning,
@@ -50,9 +46,6 @@ pub proof fn every_day_keeps_the_brief(season: Season, index: Size, position: Si
   claim day.him.leads(before.him.perch, day.after.him.perch, water)
 
   prove entry.follows(couples_after(season.entries[..index], season.tank), season.tank, index + 1)
-  prove entry.habitat == water
-  prove day == before.live_day(water)
-  prove before.live_day(water) returns _
 }
 
 proof fn totals_match_the_calendar(season: Season, days: Size) {

@@ -114,7 +114,7 @@ pub fn Couple.live_day(self, habitat: Habitat) -> Day {
   claim result.him.leads(@him.perch, result.after.him.perch, habitat)
 
   // Each step of energy adds a centimeter of reach, and he loses two in his last three days.
-  claim result.is_he_heavy == (24 < @cycle.free_in() <= 96)
+  claim result.is_he_heavy == (0 < at_dawn.his <= 72)
   claim result.her.reach == @her.stroke + 10 * @her.energy
   claim result.him.reach == @him.stroke + 10 * @him.energy - if result.is_he_heavy { 20 } else { 0 }
 

@@ -32,7 +32,14 @@ pub fn Layout.of_kind(self, kind: Kind) -> List<Piece> {
   @pieces.filter(piece => piece.kind == kind)
 }
 
-pub fn Layout.find(self, id: Int) -> Piece? { @pieces.first_where(piece => piece.id == id) }
+pub fn Layout.find(self, id: Int) -> Piece? {
+  claim match result {
+    some(found) => found.id == id and @pieces.has(found)
+    none => every piece in @pieces { piece.id != id }
+  }
+
+  @pieces.first_where(piece => piece.id == id)
+}
 
 // The id is the lowest that's free.
 pub fn Layout.new_piece(self, kind: Kind, at: Point) -> Piece {

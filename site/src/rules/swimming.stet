@@ -93,8 +93,19 @@ pub fn Habitat.next_perch(self, from: Point, goal: Point, reach: Reach) -> Point
 pub type Route { pub readonly stops: List<Point> } where stops.size >= 1
 
 pub fn Route.new(start: Point) -> Route { Route { stops: [start] } }
-pub fn Route.start(self) -> Point { @stops[0] }
-pub fn Route.end(self) -> Point { @stops[@stops.size - 1] }
+
+pub fn Route.start(self) -> Point {
+  claim result == @stops.first()
+
+  @stops[0]
+}
+
+pub fn Route.end(self) -> Point {
+  claim result == @stops.last()
+
+  @stops[@stops.size - 1]
+}
+
 pub fn Route.swims(self) -> Int { @stops.size - 1 }
 
 // Every swim ends at a perch, and is one that this reach allows in this water.

@@ -88,6 +88,7 @@ pub fn Tank.habitat(self, layout: Layout, day: Int) -> Habitat {
 
 // The couples as they are when a season opens.
 pub fn Tank.couples(self) -> List<Couple> {
+  claim 1 <= result.size <= 3
   claim every couple in result {
     couple.her.perch == couple.her.home
       and couple.him.perch == couple.him.home

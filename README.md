@@ -25,28 +25,56 @@ has been tried only in Chromium.
 
 ## The rules that it keeps
 
-These are proved for one day of any couple in any tank, in site/src/rules/couple.stet and the
-files that it calls.
+These are proved for any couple in any water, by the claims on `live_day` in
+site/src/rules/couple.stet.
 
 - **Partners adjust their timing only on mornings when they meet.** They dance exactly when their
-  swims end in the same place. On any other day both clocks just run on by 24 hours, and hers starts
-  afresh if her eggs have waited too long.
-- **An adjustment never leaves them further out of step,** and one with any hours to spend brings
-  them closer, unless they're within an hour already.
+  swims at dawn end in the same place. On any other day both clocks just run on by 24 hours, and
+  hers starts afresh if her eggs have waited two dawns.
+- **An adjustment never leaves them further out of step,** and brings them closer unless they're
+  within an hour already. Each minute of the dance lets each move by an hour. They use all the
+  hours that help, and never pass each other.
 - **Eggs pass only to an empty pouch,** and only at a dance. At a dance they do pass if her eggs are
   ripe and his pouch is empty.
-- **The young born never outnumber the eggs received,** in any one brood or in total.
-- **Each swim ends at a perch that's within the seahorse's reach.** Against a current it gains no
-  more than its reach less that current, and of the perches that it can reach it takes the one
-  nearest its goal. A day's swims join up from where it woke to where it sleeps. Three things
-  here are only tested: choosing the goal, working out the day's reach, and working out the current
-  along a swim, which is an average of eight samples.
-- **More familiarity never makes a dance shorter, or takes a figure out of it.** Each meeting adds
-  one to a couple's familiarity. That dances do grow, from 2 minutes to 9, is only tested.
+- **The young born never outnumber the eggs received,** in any one brood or in total. A brood is
+  born when it's due, and shrinks only on its father's hard days, by a tenth.
+- **Each swim ends at a perch that's within the seahorse's reach** for that day, which follows from
+  its energy and from whether he's heavy. A day's swims join up from where it woke to where it
+  sleeps.
+- **Each swim takes the perch in reach that's nearest its goal.** That's its partner at dawn, then
+  the nearest feeder, and then home. It has 3, 2 and 4 swims for those, and gives up early only if
+  no perch is nearer or it has found food. Its energy then rises or falls as the day went.
 
-All the rest is only tested: that each day starts where the last one ended, feeding and strength,
-the supplies, that every tank's three stars can be earned, saving and undo, and all that the page
-draws and says, including the forecast, the calendar and the animation.
+These are proved elsewhere in site/src/rules.
+
+- **A current that's against a swim comes off its reach in full,** if it fills the rectangle between
+  the two perches. Any swim feels the average of eight evenly spaced samples. How near that is to
+  the true average is only tested, and a swim that clips a stream's corner may not feel it.
+- **Dances grow with familiarity,** from 2 minutes to 9, and never lose a figure. Each meeting adds
+  one to a couple's familiarity.
+- **A near miss** is exactly a dawn with no dance that ends with partners within 25 cm.
+- **Every day of a season starts where the last one ended,** with that day's tide and the grass,
+  feeders and currents that were in the tank then. So all of the above holds all season.
+- **The forecast is exactly the day that follows,** and the same layouts always give the same days.
+- **The season's totals are the sums of its days' births and dances.** At no point has a couple had
+  more young than the eggs that passed, with the 60 that he began with.
+- **Placing, moving or removing a piece** never exceeds the supplies, takes grass from under a
+  sleeper or changes a past day, and is refused only for those first two reasons. Going back to a
+  morning restores that morning's layout.
+
+**Where the proofs stop.** They're about the rules' values, and not about the page. They also cover
+only calls that return. Sums and ranges that the compiler couldn't prove safe are checked at run
+time, and a saved season's length and places are checked as it's loaded. A save that's been edited
+by hand can have more pieces than the tank supplies.
+
+These are only tested:
+
+- Each tank's own tides, streams, supplies and stars, and that its three stars can be earned.
+- That the page's handlers use those rules, and saving, Undo and Redo. A test fails if a change to
+  the rules alters one of four sample seasons, since it would alter people's saved ones too.
+- All that the page draws and says, including the forecast, the animation and distances in
+  centimeters. Each couple's row of the calendar is read back for a whole season in two tanks.
+- That nothing panics.
 
 ## What was decided where the brief is silent
 
@@ -59,6 +87,8 @@ draws and says, including the forecast, the calendar and the animation.
 - One that can't get home sleeps where it is, and grass can't be moved from under it.
 - Each minute of a dance lets each partner move its clock by an hour. Familiarity never fades.
 - Ripe eggs last for two dawns. A near miss is a dawn that ends with partners within 25 cm.
+- She takes the first swim at dawn, and then they take turns. Food reaches 11 cm from a feeder.
+- A tank keeps the most stars that it has ever earned, even after Undo or a new season.
 - The page is always dark, as an aquarium's hall is.
 
 ## Where things are
@@ -66,6 +96,7 @@ draws and says, including the forecast, the calendar and the animation.
 | In site/src | |
 |-|-|
 | rules/ | The water, swimming, breeding, a day and a season, with no vars or views |
+| rules/proofs/ | The lemmas about a whole season |
 | show/ | Turns a day into acts and poses, also with no vars or views |
 | story.stet | Puts a day into words |
 | state/ | What's saved, dragging, playback and the shortcuts |

@@ -18,6 +18,7 @@ pub fn figures(familiarity: Size) -> List<Figure> {
 
 pub fn minutes(familiarity: Size) -> Size {
   claim result == figures(familiarity).sum(figure => figure.minutes)
+  claim 2 <= result <= 9
 
   var total = 0
   for figure in Figure.all {

@@ -35,6 +35,33 @@ test "with no room to save, the keeper is told, and the day is still shown" {
   expect tab.is_visible("Day 2 of 28") and pieces(tab).size == 1
 }
 
+// Gives `tab` what was saved in another browser, without telling it. A tab that's frozen, or in the
+// back/forward cache, misses saves like that.
+fn miss_saves(tab: BrowserTab, other: BrowserTab) {
+  tab.store(:local, "seahorses", other.stored(:local, "seahorses"), is_heard: false)
+}
+
+test "a tab that slept through another's fortnight catches up, and doesn't erase it" {
+  (tab, other) = (open_tab("/"), open_tab("/", browser: "other"))
+  other.press_in(css("#tank"), "enter")
+  for _ in 0..2 { other.click("Skip a week") }
+  miss_saves(tab, other)
+  tab.click("Skip a day")
+  expect tab.texts(css(".date h2")) == ["Day 15 of 28"] and pieces(tab).size == 1
+  expect tab.is_visible("Another tab has changed things, so that wasn't done. Here's the latest.")
+  tab.click("Skip a day")
+  tab.reload()
+  expect tab.is_visible("Day 16 of 28") and pieces(tab).size == 1
+}
+
+test "a tab that missed a change of tank has no dawn to show" {
+  (tab, other) = (open_tab("/"), open_tab("/", browser: "other"))
+  other.click("The Lagoon")
+  miss_saves(tab, other)
+  tab.click("Watch the dawn")
+  expect tab.is_visible("Watch the dawn") and tab.count(css(".creature")) == 6
+}
+
 test "no run of random steps breaks the page" {
   set_time_limit(120s)
   chosen = Tank.all[each(0..4)]

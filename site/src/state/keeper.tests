@@ -157,3 +157,39 @@ test "Undo outlasts a press on the open tank's tab, and a new step ends Redo" {
 test "a tuft too many is refused, and isn't a step to undo" {
   expect_page_to_follow(List.filled(6, Step.plant) + [:undo])
 }
+
+// Every way to change a plan, as a control and the key that works it.
+const changes: List<(Text, Text)> = [
+  ("Skip a day", "enter"),
+  ("Skip a week", "enter"),
+  ("Watch the dawn", "enter"),
+  ("Start the season again", "enter"),
+  ("Go back to this morning", "enter"),
+  ("Undo", "enter"),
+  ("Redo", "enter"),
+  ("The tank. Press Enter to place a piece.", "enter"),
+  ("Grass, 50 cm across and 30 cm down", "left"),
+  ("Grass, 50 cm across and 30 cm down", "delete"),
+]
+
+// A piece and two days, with a step to undo and one to redo, so that every control has work to do.
+fn set_scene(tab: BrowserTab) {
+  tab.store(:local, "seahorses", none)
+  for step in [Step.plant, :skip_day, :skip_day, :skip_day, :undo] { perform(tab, step) }
+}
+
+test "whatever save a tab has missed, none of its controls changes what was saved" {
+  set_time_limit(120s)
+  (tab, other) = (open_tab("/"), open_tab("/", browser: "other"))
+  set_scene(other)
+  perform(other, each(Step.plant, :skip_day, :start_again, :visit(true)))
+  for (control, key) in changes {
+    set_scene(tab)
+    miss_saves(tab, other)
+    tab.press_in(control, key)
+    expect tab.stored(:local, "seahorses") == other.stored(:local, "seahorses")
+    expect tab.texts(css(".date h2")) == other.texts(css(".date h2"))
+      and pieces(tab) == pieces(other)
+    expect tab.is_disabled("Undo") and tab.is_disabled("Redo")
+  }
+}

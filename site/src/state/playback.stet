@@ -33,8 +33,7 @@ pub fn toggle() {
 }
 
 fn watch_next_day() {
-  if keeper.season.is_over() { return stop() }
-  keeper.pass_days(1)
+  if not keeper.pass_days(1) { return stop() }
   begin(keeper.season.entries.last() else panic("a day has just passed"))
   @is_replay = false
 }

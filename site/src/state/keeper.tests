@@ -1,3 +1,4 @@
+import json
 import random
 import test_tabs { BrowserTab, css, open_blank_tab, open_tab, wait }
 import ../helpers { open_tank, pieces }
@@ -21,6 +22,34 @@ test "saved text that can't be read gives a fresh page" {
   tab.store(:local, "seahorses", each("nonsense", `{"tank": "pond"}`, too_long))
   tab.visit("/")
   expect tab.is_visible("Day 1 of 28") and tab.count(css(".creature")) == 2
+}
+
+// Opens First Light with a tuft for each of these ids, as a save that's been edited might have.
+fn open_with_ids(ids: [Int]) -> BrowserTab {
+  tufts = List.filled_by(ids.size, i => {
+    json.fill(`{"id": ?, "kind": "grass", "at": {"x": ?, "y": 300}}`, ids[i], 300 + 100 * i)
+  })
+
+  layout = `{"pieces": [` + tufts.join(",") + `]}`
+  tab = open_blank_tab()
+  tab.store(
+    :local,
+    "seahorses",
+    `{"progress": [["first_light", {"plan": {"layout": ` + layout + `}}]]}`,
+  )
+  tab.visit("/")
+  tab
+}
+
+test "a save in which two pieces share an id is set aside" {
+  tab = open_with_ids([1, 1])
+  expect pieces(tab).is_empty()
+  tab.click("Skip a day")
+  expect tab.stored(:local, "seahorses.unread") is not none
+}
+
+test "a tuft with a huge id is drawn like any other" {
+  expect open_with_ids([Int.max_value()]).count(css(".grass .stem")) == 1
 }
 
 test "with no room to save, the keeper is told, and the day is still shown" {

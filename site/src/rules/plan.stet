@@ -47,6 +47,12 @@ pub fn Plan.put(edit self, season: Season, piece: Piece) {
   claim if fails { @layout == old @layout } else { @layout.pieces.has(piece) }
   claim every other in old @layout.pieces { other.id == piece.id or @layout.pieces.has(other) }
   claim every other in @layout.pieces { other == piece or old @layout.pieces.has(other) }
+
+  // A piece that's moved leaves nothing behind.
+  claim if succeeds {
+    every other in @layout.pieces { other.id != piece.id or other == piece }
+  }
+
   claim keeps_sleepers_perched(old @layout, @layout, season)
   claim every kind: Kind {
     @layout.count(kind) <= max(season.tank.supply(kind), old @layout.count(kind))
@@ -74,6 +80,8 @@ pub fn Plan.remove(edit self, season: Season, id: Int) {
     @layout.pieces == before.pieces.filter(piece => piece.id != id)
   }
 
+  // The keeper never loses more than the one piece.
+  claim @layout.pieces.size >= before.pieces.size - 1
   claim keeps_sleepers_perched(before, @layout, season)
 
   for piece in @layout.pieces {

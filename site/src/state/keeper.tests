@@ -2,6 +2,7 @@ import json
 import random
 import test_tabs { BrowserTab, css, open_blank_tab, open_tab, wait }
 import ../helpers { open_tank, pieces }
+import ../rules/layout { Layout }
 import ../rules/samples { solution }
 
 with test_tabs
@@ -50,6 +51,17 @@ test "a save in which two pieces share an id is set aside" {
 
 test "a tuft with a huge id is drawn like any other" {
   expect open_with_ids([Int.max_value()]).count(css(".grass .stem")) == 1
+}
+
+test "any layout that can be saved is drawn whole, and a day passes in it" (
+  tank: Tank,
+  layout: Layout,
+) {
+  tab = open_tank(tank, layout)
+  expect tab.count(css(".handle")) == layout.pieces.size
+  expect tab.count(css(".grass .stem")) == layout.of_kind(:grass).size
+  tab.click("Skip a day")
+  expect tab.is_visible("Day 2 of 28")
 }
 
 test "with no room to save, the keeper is told, and the day is still shown" {

@@ -13,7 +13,7 @@ pub view Grass(at: Point, seed: Int) {
     for blade in 0..6 {
       side = if blade % 2 == 0 { -1.0 } else { 1.0 }
       spread = side * (10.0 + 7.0 * F64(blade))
-      length = @height * (0.5 + 0.5 * scatter(seed * 9 + blade))
+      length = @height * (0.5 + 0.5 * scatter(seed *% 9 +% blade))
       <path class="blade" class.back={blade > 2} d={blade_path(side * 4.0, spread, length)}/>
     }
     <path class="stem" d={blade_path(0.0, 0.0, @height + 34.0)}/>

@@ -20,7 +20,16 @@ pub fn Piece.stream(self) -> Stream {
   Stream { center: @at, flow: if @flows_left { -current_flow } else { current_flow } }
 }
 
-pub data Layout is Json { pieces: List<Piece> = [] }
+pub type Layout { pub readonly pieces: List<Piece> = [] }
+  // An id names just one piece.
+  // allow(slow-guard): No tank supplies more than 11 pieces.
+  claim every later in 0..@pieces.size {
+    every earlier in 0..later { @pieces[earlier].id != @pieces[later].id }
+  }
+
+pub Layout is Json
+
+pub fn Layout.new() -> Layout { Layout {} }
 
 pub spec fn Layout.has_at(self, kind: Kind, place: Point) -> Bool {
   any piece in @pieces { piece.kind == kind and piece.at == place }

@@ -5,7 +5,7 @@ import ./layout { Kind, Layout, Piece }
 import ./season { Season, season_days }
 
 // `past` has the layout of each day that has gone by, and `layout` is the next day's.
-pub data Plan is Json { past: List<Layout> = [], layout: Layout = Layout {} }
+pub data Plan is Json { past: List<Layout> = [], layout: Layout = Layout() }
   where past.size <= season_days
 
 pub type Refusal = none_left(kind: Kind) | in_use(by: Text)

@@ -52,7 +52,7 @@ test "rewinding brings back that day's tank, and starting again keeps today's" {
   expect again == Plan { layout: solution(:first_light) }
 
   plan.rewind(3)
-  expect plan == Plan { past: [Layout {}, Layout {}] }
+  expect plan == Plan { past: [Layout(), Layout()] }
 }
 
 type Move =

@@ -11,7 +11,7 @@ pub fn arranged(
   feeders: List<(Int, Int)> = [],
   currents: List<(Int, Int)> = [],
 ) -> Layout {
-  var layout = Layout {}
+  var layout = Layout()
   for (kind, places) in [(Kind.grass, grass), (Kind.feeder, feeders), (Kind.current, currents)] {
     for (x, y) in places {
       layout.put(Piece { ..layout.new_piece(kind, Point { x, y }), flows_left: true })

@@ -1,4 +1,4 @@
-import ./layout { Kind, nearest_spot }
+import ./layout { Kind, Piece, nearest_spot }
 import ./point { Point }
 import ./seahorse { Outing }
 import ./samples { eventful, solution }
@@ -18,13 +18,13 @@ test "every tank's three stars can be earned with its own supplies" {
 
 test "in a bare tank nobody meets, and no star is earned" {
   tank = Tank.all[each(0..4)]
-  season = left_alone(tank, Layout {})
+  season = left_alone(tank, Layout())
   expect season.is_over() and season.dances() == 0 and tank.stars(season.young_born()) == 0
 }
 
 test "the first clutch is lost without the early dances, and passed on with them" {
   bridge = solution(:first_light)
-  late = Season(:first_light, List.filled(5, Layout {}) + [bridge, bridge])
+  late = Season(:first_light, List.filled(5, Layout()) + [bridge, bridge])
   expect late.entries[6].days[0].night.were_eggs_dropped
   expect late.couples[0].cycle.pouch is none
   expect Season(:first_light, List.filled(7, bridge)).couples[0].cycle.pouch?.eggs == 120
@@ -46,10 +46,10 @@ test "a star takes 100 young for each couple" {
 }
 
 test "the tanks' own streams leave no way around the outflow, and run both ways in the lagoon" {
-  outflow = Tank.outflow.habitat(Layout {}, 1).water
+  outflow = Tank.outflow.habitat(Layout(), 1).water
   for y in 170..=420 { expect outflow.flow_at(Point { x: 500, y }) == 90 }
 
-  lagoon = Tank.lagoon.habitat(Layout {}, 1).water
+  lagoon = Tank.lagoon.habitat(Layout(), 1).water
   expect lagoon.flow_at(Point { x: 330, y: 170 }) == 50
   expect lagoon.flow_at(Point { x: 670, y: 390 }) == -50
 }
@@ -103,8 +103,8 @@ data Jolt { piece: u8, right: i8, down: i8 }
 test "whole seasons keep the rules, as the keeper moves things" (tank: Tank, jolts: [Jolt; 28]) {
   layouts = jolts.map(jolt => {
     var layout = solution(tank)
-    edit piece = layout.pieces[Int(jolt.piece) % layout.pieces.size]
-    piece.at = nearest_spot(piece.at.x + jolt.right, piece.at.y + jolt.down)
+    piece = layout.pieces[Int(jolt.piece) % layout.pieces.size]
+    layout.put(Piece { ..piece, at: nearest_spot(piece.at.x + jolt.right, piece.at.y + jolt.down) })
     layout
   })
 

@@ -17,7 +17,7 @@ fn is_same_place(a: [Actor], b: [Actor]) -> Bool {
 
 test "nobody jumps between one act and the next, or between days" {
   tank = Tank.all[each(0..4)]
-  season = Season(tank, List.filled(20, solution(tank)) + List.filled(2, Layout {}))
+  season = Season(tank, List.filled(20, solution(tank)) + List.filled(2, Layout()))
   var last = at_rest(tank.couples())
   for entry in season.entries {
     for (act, _) in timeline.acts(entry) {

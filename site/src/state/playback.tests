@@ -37,7 +37,7 @@ test "a watched day takes them to the perch that was forecast, and home again" {
 }
 
 test "a couple who don't meet don't dance" {
-  tab = watching(Layout {})
+  tab = watching(Layout())
   wait(2s)
   expect caption(tab) == "They are kept apart by 69 cm."
   wait(2s)
@@ -66,7 +66,7 @@ test "undoing the day, or leaving the tank, ends its show" {
 }
 
 test "a show that keeps going stops at the end of the season" {
-  tab = open_tank(:first_light, Layout {})
+  tab = open_tank(:first_light, Layout())
   tab.set_frame_rate(5)
   for _ in 0..3 { tab.click("Skip a week") }
   tab.click("Keep going")
@@ -79,7 +79,7 @@ test "a show that keeps going stops at the end of the season" {
 }
 
 test "watching a day again shows its own tank, and lets no time pass" {
-  tab = open_tank(:first_light, Layout {})
+  tab = open_tank(:first_light, Layout())
   tab.set_frame_rate(5)
   tab.click("Skip a day")
   tab.press_in(css("#tank"), "enter")

@@ -43,7 +43,7 @@ test "a good week has six dances, and then a birth and new eggs on one morning" 
 
 // Six hungry days take his 60 down through 54, 48, 43, 38 and 34 to 30.
 test "a bare tank's week has a small birth and a lost clutch" {
-  tab = open_tank(:first_light, Layout {})
+  tab = open_tank(:first_light, Layout())
   tab.click("Skip a week")
   expect days_with(tab, ".apart") == [1, 2, 3, 4, 5, 6, 7] and days_with(tab, ".dropped") == [7]
   expect tab.texts(css(".day .born text")) == ["30"]
@@ -61,7 +61,7 @@ test "a near miss has its own mark" {
 }
 
 test "going back to a morning restores its tank, and can be undone" {
-  tab = open_tank(:first_light, Layout {})
+  tab = open_tank(:first_light, Layout())
   for _ in 0..2 { tab.click("Skip a day") }
   tab.press_in(css("#tank"), "enter")
   tab.click("Skip a day")
@@ -122,7 +122,7 @@ fn has_mark(day: Day, mark: Str) -> Bool {
 test "each couple's row shows every meeting, near miss and birth of a season, and no others" {
   tank = each(Tank.spring_tides, Tank.lagoon)
   season = Season(tank, eventful(tank))
-  tab = open_tank(tank, Layout {}, past: eventful(tank))
+  tab = open_tank(tank, Layout(), past: eventful(tank))
   for position in 0..season.couples.size {
     for mark in past_marks {
       expected = days_when(season, position, day => has_mark(day, mark))
@@ -140,7 +140,7 @@ test "each couple's row shows every meeting, near miss and birth of a season, an
 
 test "the diary tells each couple's own story of the day that's picked" {
   season = Season(:spring_tides, eventful(:spring_tides))
-  tab = open_tank(:spring_tides, Layout {}, past: eventful(:spring_tides))
+  tab = open_tank(:spring_tides, Layout(), past: eventful(:spring_tides))
   for entry in season.entries {
     tab.click("Day {entry.number}")
     for position, day in entry.days {
@@ -154,7 +154,7 @@ test "the diary tells each couple's own story of the day that's picked" {
 
 // Pearl's eggs take 120 more hours and Finn's brood 168. Saffron's take 192 and Reed's 144.
 test "each couple has its own expected days, and eggs that are ripe already have none" {
-  tab = open_tank(:spring_tides, Layout {})
+  tab = open_tank(:spring_tides, Layout())
   expect row(tab, 0, ".expected.eggs") == [5] and row(tab, 0, ".expected.birth") == [7]
   expect row(tab, 1, ".expected.eggs") == [8] and row(tab, 1, ".expected.birth") == [6]
   for _ in 0..6 { tab.click("Skip a day") }
@@ -162,7 +162,7 @@ test "each couple has its own expected days, and eggs that are ripe already have
 }
 
 test "watching the picked day again shows that day, in that day's tide" {
-  tab = open_tank(:spring_tides, Layout {}, past: List.filled(9, Layout {}))
+  tab = open_tank(:spring_tides, Layout(), past: List.filled(9, Layout()))
   expect tab.is_visible("Tide: 3.6 cm to the left")
   tab.click("Day 4")
   tab.click("Watch again")

@@ -6,7 +6,7 @@ import ../rules/samples { arranged, solution }
 with test_tabs
 
 test "without a meeting, both clocks lose exactly a day" {
-  tab = open_tank(:first_light, Layout {})
+  tab = open_tank(:first_light, Layout())
   expect tab.texts(css(".forecast li"))
     == ["They are kept apart by 69 cm.", "Juno and Pip can't reach food."]
   expect tab.texts(css(".clock b")) == ["5 d 0 h", "7 d 0 h"]
@@ -43,7 +43,7 @@ test "the forecast names only the partner who's in trouble" {
 }
 
 test "choosing another couple shows their clocks, and their forecast in the tank" {
-  tab = open_tank(:spring_tides, Layout {})
+  tab = open_tank(:spring_tides, Layout())
   tab.click("Saffron & Reed")
   expect tab.texts(css(".clock b")) == ["8 d 0 h", "6 d 0 h"]
   expect tab.texts(css(".timing")) == ["His pouch is 48 hours ahead."]
@@ -70,7 +70,7 @@ test "while a day is watched, the card tells that day" {
 
 // In the bare lagoon, Rosa and Kelp can each reach a neighbor's coral, and those are 25 cm apart.
 test "each couple's card has its own forecast" {
-  tab = open_tank(:lagoon, Layout {})
+  tab = open_tank(:lagoon, Layout())
   expect tab.texts(css(".forecast li:first-child")) == [
     "They are kept apart by 59 cm.",
     "They are kept apart by 59 cm.",
@@ -81,7 +81,7 @@ test "each couple's card has its own forecast" {
 }
 
 test "the card says when her eggs are ripe, and when his pouch is empty" {
-  tab = open_tank(:first_light, Layout {}, past: List.filled(5, Layout {}))
+  tab = open_tank(:first_light, Layout(), past: List.filled(5, Layout()))
   expect tab.texts(css(".clock p")) == ["Her eggs are ripe", "His 34 young are due in 2 d 0 h"]
   for _ in 0..2 { tab.click("Skip a day") }
   expect tab.texts(css(".clock p")) == ["Her eggs ripen in 7 d 0 h", "His pouch is empty"]

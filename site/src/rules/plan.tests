@@ -34,6 +34,23 @@ test "grass that a seahorse is sleeping on stays where it is" {
   plan.remove(season, plan.layout.pieces[0].id)
 }
 
+test "of two tufts under a sleeper, either can go, but not both" {
+  var plan = Plan { layout: arranged([(300, 340), (520, 340), (520, 340)]) }
+  plan.pass_days(1)
+  season = Season(:outflow, plan.past)
+  (first, second) = each((2, 3), (3, 2))
+  expect plan.remove(season, first) succeeds
+  expect plan.remove(season, second) fails :in_use("Iris")
+}
+
+test "a tuft can go from the coral where a neighbor is sleeping" {
+  // A day in the bare lagoon leaves Kelp on Ember's coral.
+  season = Season(:lagoon, [Layout()])
+  expect season.couples[2].him.perch == Point { x: 620, y: 400 }
+  var plan = Plan { layout: arranged([(620, 400)]) }
+  expect plan.remove(season, 1) succeeds
+}
+
 test "days stop passing at the end of the season" {
   var plan = Plan {}
   plan.pass_days(25)

@@ -73,6 +73,14 @@ test "the keys can't move or remove grass from under a sleeper either" {
   expect pieces(tab) == before and tab.is_disabled("Undo")
 }
 
+test "the arrows can take a spare tuft past the one that a seahorse is sleeping on" {
+  tufts = arranged([(300, 340), (520, 340)])
+  tab = open_tank(:outflow, arranged([(300, 340), (520, 340), (540, 340)]), past: [tufts])
+  for _ in 0..4 { tab.press_in(css("#piece-3"), "left") }
+  expect pieces(tab)[1..]
+    == ["Grass, 52 cm across and 34 cm down", "Grass, 50 cm across and 34 cm down"]
+}
+
 test "the number keys choose each kind of piece" {
   tab = open_tab("/")
   for key in ["3", "2", "1"] {

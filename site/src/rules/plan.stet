@@ -2,6 +2,7 @@
 // seahorses are always worked out from it afresh, so no saved text can put them in a wrong state.
 import json { Json }
 import ./layout { Kind, Layout, Piece }
+import ./point { Point }
 import ./season { Season, season_days }
 
 // `past` has the layout of each day that has gone by, and `layout` is the next day's.
@@ -24,11 +25,24 @@ spec fn is_in_use(piece: Piece, season: Season) -> Bool {
   }
 }
 
-// Nobody is left asleep in open water.
-spec fn keeps_sleepers_perched(before: Layout, after: Layout, season: Season) -> Bool {
-  every piece in before.pieces {
-    if is_in_use(piece, season) { after.pieces.has(piece) }
+// There's a coral at that place, or one of these pieces is grass that's there.
+spec fn has_perch(place: Point, pieces: [Piece], season: Season) -> Bool {
+  any couple in season.couples { couple.her.home == place or couple.him.home == place }
+    or any piece in pieces { piece.kind == :grass and piece.at == place }
+}
+
+// A seahorse has a perch with the pieces `before`, and would be in open water with those `after`.
+spec fn drops_a_sleeper(before: [Piece], after: [Piece], season: Season) -> Bool {
+  any couple in season.couples {
+    any place in [couple.her.perch, couple.him.perch] {
+      has_perch(place, before, season) and not has_perch(place, after, season)
+    }
   }
+}
+
+// Some seahorse would be in open water without the piece that has this id.
+spec fn is_needed(id: Int, layout: Layout, season: Season) -> Bool {
+  drops_a_sleeper(layout.pieces, layout.pieces.filter(piece => piece.id != id), season)
 }
 
 // Grass can't be taken from under a seahorse who's spending the night on it.
@@ -53,14 +67,14 @@ pub fn Plan.put(edit self, season: Season, piece: Piece) {
     every other in @layout.pieces { other.id != piece.id or other == piece }
   }
 
-  claim keeps_sleepers_perched(old @layout, @layout, season)
+  claim not drops_a_sleeper(old @layout.pieces, @layout.pieces, season)
   claim every kind: Kind {
     @layout.count(kind) <= max(season.tank.supply(kind), old @layout.count(kind))
   }
 
   // It's refused only for a sleeper, or when it would be one more than the tank supplies.
   spec replaced = old @layout.find(piece.id)
-  spec disturbs_sleeper = replaced is some(other) and is_in_use(other, season)
+  spec disturbs_sleeper = is_needed(piece.id, old @layout, season)
   spec has_run_out = old @layout.count(piece.kind) >= season.tank.supply(piece.kind)
   claim fails == (disturbs_sleeper or (has_run_out and replaced?.kind != piece.kind))
 
@@ -74,7 +88,7 @@ pub fn Plan.put(edit self, season: Season, piece: Piece) {
 pub fn Plan.remove(edit self, season: Season, id: Int) {
   spec before = old @layout
   claim @past == old @past
-  claim fails == any piece in before.pieces { piece.id == id and is_in_use(piece, season) }
+  claim fails == is_needed(id, before, season)
   claim if fails { @layout == before }
   claim if succeeds {
     @layout.pieces == before.pieces.filter(piece => piece.id != id)
@@ -82,7 +96,7 @@ pub fn Plan.remove(edit self, season: Season, id: Int) {
 
   // The keeper never loses more than the one piece.
   claim @layout.pieces.size >= before.pieces.size - 1
-  claim keeps_sleepers_perched(before, @layout, season)
+  claim not drops_a_sleeper(before.pieces, @layout.pieces, season)
 
   for piece in @layout.pieces {
     if piece.id == id { check_free(season, piece) }

@@ -17,14 +17,6 @@ pub fn spare(season: Season, layout: Layout, kind: Kind) -> Int {
   max(season.tank.supply(kind) - layout.of_kind(kind).size, 0)
 }
 
-// It's grass, and a seahorse who couldn't get home is spending the night on it.
-spec fn is_in_use(piece: Piece, season: Season) -> Bool {
-  piece.kind == :grass and any couple in season.couples {
-    (couple.her.perch == piece.at and couple.her.home != piece.at)
-      or (couple.him.perch == piece.at and couple.him.home != piece.at)
-  }
-}
-
 // There's a coral at that place, or one of these pieces is grass that's there.
 spec fn has_perch(place: Point, pieces: [Piece], season: Season) -> Bool {
   any couple in season.couples { couple.her.home == place or couple.him.home == place }
@@ -45,14 +37,23 @@ spec fn is_needed(id: Int, layout: Layout, season: Season) -> Bool {
   drops_a_sleeper(layout.pieces, layout.pieces.filter(piece => piece.id != id), season)
 }
 
-// Grass can't be taken from under a seahorse who's spending the night on it.
-pub fn check_free(season: Season, piece: Piece) {
-  claim fails == is_in_use(piece, season)
+// Grass can't be taken from under a seahorse who's spending the night on it, unless a coral or
+// another tuft is in the same place.
+pub fn check_free(season: Season, layout: Layout, id: Int) {
+  claim fails == is_needed(id, layout, season)
 
-  if piece.kind != :grass { return }
-  for sleeper in season.couples.flat_map(couple => [couple.her, couple.him]) {
-    if sleeper.perch == piece.at and not sleeper.is_home() { fail Refusal.in_use(sleeper.name) }
-  }
+  tuft = layout.find(id) else return
+  if tuft.kind != :grass { return }
+  everyone = season.couples.flat_map(couple => [couple.her, couple.him])
+  sleeper = everyone.first_where(one => one.perch == tuft.at) else return
+  has_coral = everyone.any(one => one.home == tuft.at)
+  has_twin = layout.of_kind(:grass).any(other => other.id != id and other.at == tuft.at)
+  if has_coral or has_twin { return }
+
+  prove has_perch(tuft.at, layout.pieces, season)
+  prove not has_perch(tuft.at, layout.pieces.filter(piece => piece.id != id), season)
+  prove any couple in season.couples { couple.her.perch == tuft.at or couple.him.perch == tuft.at }
+  fail Refusal.in_use(sleeper.name)
 }
 
 // Adds a piece, or changes the one that has its id.
@@ -78,9 +79,8 @@ pub fn Plan.put(edit self, season: Season, piece: Piece) {
   spec has_run_out = old @layout.count(piece.kind) >= season.tank.supply(piece.kind)
   claim fails == (disturbs_sleeper or (has_run_out and replaced?.kind != piece.kind))
 
-  before = @layout.find(piece.id)
-  if before is some(moved) { check_free(season, moved) }
-  is_new = before?.kind != piece.kind
+  check_free(season, @layout, piece.id)
+  is_new = @layout.find(piece.id)?.kind != piece.kind
   if is_new and spare(season, @layout, piece.kind) == 0 { fail Refusal.none_left(piece.kind) }
   @layout.put(piece)
 }
@@ -98,10 +98,7 @@ pub fn Plan.remove(edit self, season: Season, id: Int) {
   claim @layout.pieces.size >= before.pieces.size - 1
   claim not drops_a_sleeper(before.pieces, @layout.pieces, season)
 
-  for piece in @layout.pieces {
-    if piece.id == id { check_free(season, piece) }
-  }
-
+  check_free(season, @layout, id)
   @layout.remove(id)
 }
 

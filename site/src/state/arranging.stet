@@ -53,7 +53,7 @@ pub fn press(at: Point, pointer: Int, slack: Int) {
   if @grip is not none { return }
   @selected_id = none
   if piece_near(at, slack) is some(piece) {
-    check_free(keeper.season, piece) catch refusal { return explain(refusal) }
+    check_free(keeper.season, @layout, piece.id) catch refusal { return explain(refusal) }
     hold(Grip { piece, pointer, offset: (piece.at.x - at.x, piece.at.y - at.y) })
   } else if left_over(@tool) > 0 {
     hold(Grip { piece: @layout.new_piece(@tool, nearest_spot(at.x, at.y)), pointer })

@@ -64,6 +64,16 @@ test "a piece can be placed, moved and turned without a pointer" {
   expect pieces(tab) == ["Current to the right, 54 cm across and 26 cm down"]
 }
 
+test "a piece that has the focus still takes the keys after Escape" {
+  tab = open_tab("/")
+  tab.press("2")
+  tab.press_in(css("#tank"), "enter")
+  for key in ["escape", "left", "escape", "t"] { tab.press(key) }
+  expect pieces(tab) == ["Current to the left, 49 cm across and 30 cm down"]
+  for key in ["escape", "delete"] { tab.press(key) }
+  expect pieces(tab).is_empty()
+}
+
 test "the keys can't move or remove grass from under a sleeper either" {
   tufts = arranged([(300, 340), (520, 340)])
   tab = open_tank(:outflow, tufts, past: [tufts])

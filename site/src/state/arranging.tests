@@ -74,6 +74,28 @@ test "a piece that has the focus still takes the keys after Escape" {
   expect pieces(tab).is_empty()
 }
 
+const keys = ["escape", "enter", "left", "t", "delete", "1", "w", "ctrl+z", "ctrl+shift+z"]
+
+test "whichever two keys came before, an arrow moves the piece that has the focus, and no other" {
+  tab = open_tank(:outflow, arranged([(300, 300)], [], [(400, 300)]))
+  saved = tab.stored(:local, "seahorses")
+  for first in keys {
+    for second in keys {
+      tab.store(:local, "seahorses", saved)
+      tab.focus(css("#tank"))
+      tab.press_in(css("#piece-2"), first)
+      tab.press(second)
+      focused = if tab.count(css(".handle:focus")) == 1 { tab.name_of(css(":focus")) } else { "" }
+      expected = pieces(tab).map(name => {
+        if name == focused { name.replace("30 cm down", "31 cm down") } else { name }
+      })
+
+      tab.press("down")
+      expect (first, second, pieces(tab)) == (first, second, expected)
+    }
+  }
+}
+
 test "the keys can't move or remove grass from under a sleeper either" {
   tufts = arranged([(300, 340), (520, 340)])
   tab = open_tank(:outflow, tufts, past: [tufts])

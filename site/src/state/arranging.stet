@@ -40,7 +40,11 @@ fn with_grip(take saved: Layout) -> Layout {
 
 pub fn left_over(kind: Kind) -> Int { spare(keeper.season, @layout, kind) }
 pub fn choose_tool(kind: Kind) { @tool = kind }
-pub fn select(id: Int) { @selected_id = id }
+
+// A piece that's being dragged stays selected.
+pub fn select(id: Int) {
+  if not @is_dragging { @selected_id = id }
+}
 
 // Drops whatever is being dragged back where it came from, and selects nothing.
 pub fn let_go() {

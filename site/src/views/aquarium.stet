@@ -91,8 +91,8 @@ view Handle(piece: Piece) {
     role="button"
     aria-label={describe(piece)}
     tabindex="0"
-    on.focus={if not arranging.is_dragging { arranging.select(piece.id) }}
-    on.keydown={steer(event)}
+    on.focus={arranging.select(piece.id)}
+    on.keydown={steer(piece, event)}
   >
     <circle class="ring" r="22"/>
     if piece.kind == :grass { <circle class="bud" r="6"/> }
@@ -105,7 +105,9 @@ fn describe(piece: Piece) -> Text {
   "{name}, {piece.at.x / 10} cm across and {piece.at.y / 10} cm down"
 }
 
-fn steer(event: KeyEvent) {
+// A key goes to the piece that has the focus, even if Escape has let go of it.
+fn steer(piece: Piece, event: KeyEvent) {
+  arranging.select(piece.id)
   step = if event.shift { 50 } else { 10 }
   match event.key {
     "ArrowLeft" => arranging.nudge(-step, 0)

@@ -1,4 +1,4 @@
-import test_tabs { css }
+import test_tabs { css, role, wait }
 import ../helpers { open_tank }
 import ../rules/layout { Layout }
 import ../rules/samples { arranged, solution }
@@ -93,4 +93,13 @@ test "a figure is shown as known just when the next dance will have it" {
     expect tab.count(css(".known")) == known
     tab.click("Skip a day")
   }
+}
+
+test "the keyboard can find out what a figure is, and when it will be learned" {
+  tab = open_tank(:first_light, Layout())
+  tab.focus("Juno & Pip")
+  for _ in 0..2 { tab.press("tab") }
+  wait(1s)
+  expect tab.texts(role(:tooltip))
+    == ["They dip their heads in turn. They'll know it after 2 more dances."]
 }

@@ -179,3 +179,19 @@ test "the tide and the currents are drawn the way that they run" {
   tab.click("Skip a week")
   expect (tab.attribute(streak, "d") else "").starts_with("M 1000 90 q -50")
 }
+
+test "every tooltip on the page can be reached with Tab" {
+  tab = open_tank(:lagoon, solution(:lagoon))
+
+  // This leaves no button disabled.
+  for step in ["Skip a day", "Skip a day", "Undo"] { tab.click(step) }
+  var tips = Set<Text?>()
+  for _ in 0..60 {
+    tab.press("tab")
+    if tab.count(css("[data-tip]:focus")) == 1 {
+      tips.add(tab.attribute(css(":focus"), "data-tip"))
+    }
+  }
+
+  expect tips.size == tab.count(css("[data-tip]"))
+}

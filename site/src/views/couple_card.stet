@@ -85,7 +85,7 @@ view Figures(familiarity: Size) {
       } else {
         ""
       }
-      <li class.known={to_go <= 0} data-tip="{figure.description}{wait}">
+      <li class.known={to_go <= 0} tabindex="0" data-tip="{figure.description}{wait}">
         {figure.title}
         if to_go > 0 { <span class="sr-only">", not yet learned"</span> }
       </li>

@@ -171,3 +171,15 @@ test "watching the picked day again shows that day, in that day's tide" {
     "M 0 90 q 50"
   )
 }
+
+test "in a narrow window, the day that has the focus is never hidden by the names" {
+  tab = open_tank(Tank.all[each(2..4)], Layout(), past: List.filled(20, Layout()))
+  tab.resize(each(340, 600), 800)
+  tab.reload()
+  tab.focus("Day 20")
+  for _ in 0..19 {
+    tab.press("shift+tab")
+    names = tab.bounding_box(css(".names"))
+    expect tab.bounding_box(css(".day:focus")).x >= names.x + names.width
+  }
+}

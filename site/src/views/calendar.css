@@ -16,6 +16,9 @@ h4 { margin: 0; color: var(--mist); font: 600 0.85rem var(--font-sans) }
   grid-template-columns: auto repeat(28, minmax(28px, 1fr));
   overflow-x: auto;
   scrollbar-width: thin;
+
+  /* This is room for the names and a day, since a day that's partly in view isn't scrolled to. */
+  scroll-padding-left: 6rem;
 }
 
 .names {

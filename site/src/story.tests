@@ -1,4 +1,5 @@
 import ./rules/breeding { Pace }
+import ./rules/layout { Layout, nearest_spot }
 import ./rules/samples { solution }
 import ./rules/season { Season }
 
@@ -21,6 +22,15 @@ test "a couple in step say so, and a later birth tells of its own eggs" {
     == ["They dance for 7 minutes.", "They're in step already."]
   expect texts(waking(season.entries[14].days[0]))
     == ["Pip gives birth to 120 young, from 120 eggs."]
+}
+
+// On day 7 a current gets Rosa to Kelp, who hurries until he's due in an hour. That's too late.
+test "a couple aren't said to be in step on the eve of losing their clutch" {
+  var helped = solution(:lagoon)
+  helped.put(helped.new_piece(:current, nearest_spot(510, 310)))
+  season = Season(:lagoon, [Layout()] + List.filled(5, solution(:lagoon)) + [helped, helped])
+  expect season.entries[7].days[2].night.were_eggs_dropped
+  expect timing(season.entries[6].days[2].after.cycle) == "Her eggs won't keep until the next dawn."
 }
 
 test "a stranded father is named" {

@@ -2,6 +2,8 @@ import ./rules/breeding { Pace }
 import ./rules/layout { Layout, nearest_spot }
 import ./rules/samples { solution }
 import ./rules/season { Season }
+import ./rules/swimming { Habitat }
+import ./rules/tanks { Tank }
 
 fn texts(lines: [Line]) -> List<Text> { lines.map(line => line.text) }
 
@@ -31,6 +33,37 @@ test "a couple aren't said to be in step on the eve of losing their clutch" {
   season = Season(:lagoon, [Layout()] + List.filled(5, solution(:lagoon)) + [helped, helped])
   expect season.entries[7].days[2].night.were_eggs_dropped
   expect timing(season.entries[6].days[2].after.cycle) == "Her eggs won't keep until the next dawn."
+}
+
+// They wake on one perch, and have no other to go to.
+fn day_together(cycle: Cycle) -> Day {
+  couple = Tank.first_light.couples()[0]
+  him = Seahorse { ..couple.him, perch: couple.her.perch }
+  Couple { ..couple, him, cycle }.live_day(Habitat { perches: [] })
+}
+
+// Whether this clutch reaches his pouch, if they dance at every dawn from now on.
+fn is_clutch_safe(cycle: Cycle) -> Bool {
+  day = day_together(cycle)
+  if day.night.were_eggs_dropped { return false }
+  day.dance?.exchange is some(:eggs_passed(_)) or is_clutch_safe(day.after.cycle)
+}
+
+test "no couple who are said to be in step can lose their clutch by dancing every day" {
+  for ripe_in in 1..=50 {
+    for due_in in 1..=75 {
+      var clocks = cycle(ripe_in, due_in)
+      for _ in 0..4 {
+        if timing(clocks).contains("in step") { expect is_clutch_safe(clocks) }
+        day = day_together(clocks)
+        if texts(tell(day)).any(text => text.contains("in step")) {
+          expect is_clutch_safe(day.after.cycle)
+        }
+
+        _ = clocks.pass_night()
+      }
+    }
+  }
 }
 
 test "a stranded father is named" {

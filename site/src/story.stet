@@ -8,6 +8,8 @@ import ./rules/seahorse { Seahorse }
 pub type Mood = glad | plain | sad
 pub data Line { key text: Text, mood: Mood }
 
+const expiring = "Her eggs won't keep until the next dawn."
+
 pub fn names(couple: Couple) -> Text { "{couple.her.name} & {couple.him.name}" }
 
 pub fn tell(day: Day) -> List<Line> { waking(day) + [meeting(day)] + outcome(day) + hardships(day) }
@@ -47,6 +49,7 @@ pub fn outcome(day: Day) -> List<Line> {
   (her, him) = (day.after.her.name, day.after.him.name)
   match danced.exchange {
     :eggs_passed(eggs) => [Line { text: "{her} passes {eggs} eggs to {him}.", mood: :glad }]
+    :adjusted(0, 0) if day.after.cycle.are_eggs_expiring() => [Line { text: expiring, mood: :sad }]
     :adjusted(0, 0) => [Line { text: "They're in step already.", mood: :plain }]
     :adjusted(hers, his) => {
       moves = [(her, hers), (him, his)].filter(((_, hours)) => hours != 0)
@@ -85,6 +88,7 @@ pub fn reaches(day: Day) -> Text {
 }
 
 pub fn timing(cycle: Cycle) -> Text {
+  if cycle.are_eggs_expiring() { return expiring }
   hours = cycle.lead().abs().with_noun("hour", "hours")
   if cycle.lead().abs() <= 1 { return "Their clocks are in step." }
   if cycle.lead() > 0 { "Her eggs are {hours} ahead." } else { "His pouch is {hours} ahead." }

@@ -33,6 +33,9 @@ pub fn Cycle.new(pace: Pace, ripe_in: Hours, due_in: Hours, eggs: Eggs) -> Cycle
 pub fn Cycle.is_ripe(self) -> Bool { @ripe_in <= 0 }
 pub fn Cycle.free_in(self) -> Int { @pouch?.due_in else 0 }
 
+// She'll let her eggs go at the next dawn, whatever happens.
+pub fn Cycle.are_eggs_expiring(self) -> Bool { @ripe_in - hours_a_day <= -hours_eggs_keep }
+
 // How many hours her eggs would wait for his pouch. It's negative if his pouch would do the
 // waiting.
 pub fn Cycle.lead(self) -> Int {
@@ -107,7 +110,7 @@ pub fn Cycle.pass_night(edit self) -> Night {
     birth.eggs == (old @pouch)?.eggs and birth.young <= birth.eggs
   }
 
-  were_eggs_dropped = @ripe_in - hours_a_day <= -hours_eggs_keep
+  were_eggs_dropped = @are_eggs_expiring()
   @ripe_in = if were_eggs_dropped { @pace.egg_hours } else { @ripe_in - hours_a_day }
   Night { birth: @carry_brood(), were_eggs_dropped }
 }

@@ -13,6 +13,19 @@ has been tried only in Chromium.
     stet test           # runs the tests, some of them in Chromium
     stet release        # writes the site to site/dist
 
+## Open questions for the owner
+
+- **Should a swim feel the exact current?** It feels the average of eight samples. Of 24,000 random
+  swims, that decided 69 differently from the true average, all within 6 mm of the edge of reach. An
+  exact average would end that, but could change seasons that people have saved.
+- **Should a saved season outlast a change to the rules?** Only layouts are saved, so such a change
+  rewrites its calendar. Saving each day's outcome would keep it, at the cost of a new format.
+- **Should a save with more pieces than the tank supplies be refused?** Today it's played, and can
+  earn stars. Only editing makes one, but refusing it would also reset all four tanks of anyone
+  whose save was made before a supply was lowered.
+- **Should starting again, or going back to a morning, ask first?** Each drops days at one press,
+  and Undo can't bring them back after a reload or a change of tank.
+
 ## How to use it
 
 - Choose grass, a current or a feeder, and press the water to place it. Drag a piece to move it.
@@ -20,8 +33,8 @@ has been tried only in Chromium.
 - **Watch the dawn** plays a day. You can also skip a day or a week.
 - The paired calendar shows every dance, near miss, transfer of eggs and birth. Pick a day to read
   about it, watch it again or go back to it.
-- Your tanks are saved in the browser. Undo takes back a move or a day, until you reload or change
-  tanks. **How it works** lists the keys.
+- Your tanks are saved in the browser. Undo takes back up to 200 moves or days, until you reload,
+  change tanks or play in another tab. **How it works** lists the keys.
 
 ## The rules that it keeps
 
@@ -33,7 +46,8 @@ site/src/rules/couple.stet.
   hers starts afresh if her eggs have waited two dawns.
 - **An adjustment never leaves them further out of step,** and brings them closer unless they're
   within an hour already. Each minute of the dance lets each move by an hour. They use all the
-  hours that help, and never pass each other.
+  hours that help, and never pass each other. Ripe eggs count as ready now, however long they've
+  waited, so a couple can be within an hour and still lose the clutch.
 - **Eggs pass only to an empty pouch,** and only at a dance. At a dance they do pass if her eggs are
   ripe and his pouch is empty.
 - **The young born never outnumber the eggs received,** in any one brood or in total. A brood is
@@ -47,9 +61,10 @@ site/src/rules/couple.stet.
 
 These are proved elsewhere in site/src/rules.
 
-- **A current that's against a swim comes off its reach in full,** if it fills the rectangle between
-  the two perches. Any swim feels the average of eight evenly spaced samples. How near that is to
-  the true average is only tested, and a swim that clips a stream's corner may not feel it.
+- **A flow that's against a swim comes off its reach in full,** if it fills the rectangle between
+  the two perches. The flow is the tide and the streams together, up to 9 cm. Any swim feels the
+  average of eight evenly spaced samples. How near that is to the true average is only tested, and a
+  swim that clips a stream's corner may not feel it.
 - **Dances grow with familiarity,** from 2 minutes to 9, and never lose a figure. Each meeting adds
   one to a couple's familiarity.
 - **A near miss** is exactly a dawn with no dance that ends with partners within 25 cm.
@@ -58,20 +73,22 @@ These are proved elsewhere in site/src/rules.
 - **The forecast is exactly the day that follows,** and the same layouts always give the same days.
 - **The season's totals are the sums of its days' births and dances.** At no point has a couple had
   more young than the eggs that passed, with the 60 that he began with.
-- **Placing, moving or removing a piece** never exceeds the supplies, takes grass from under a
-  sleeper or changes a past day, and is refused only for those first two reasons. Going back to a
-  morning restores that morning's layout.
+- **Placing, moving or removing a piece** never exceeds the supplies, leaves a sleeper in open
+  water, or changes another piece or a past day. It's refused only if that kind has run out, or the
+  piece is a sleeper's only perch. Going back to a morning restores that morning's layout.
 
 **Where the proofs stop.** They're about the rules' values, and not about the page. They also cover
 only calls that return. Sums and ranges that the compiler couldn't prove safe are checked at run
-time, and a saved season's length and places are checked as it's loaded. A save that's been edited
-by hand can have more pieces than the tank supplies.
+time, and a saved season's length, places and ids are checked as it's loaded. A save that's been
+edited by hand can have more pieces than the tank supplies, or no grass under a sleeper.
 
 These are only tested:
 
 - Each tank's own tides, streams, supplies and stars, and that its three stars can be earned.
 - That the page's handlers use those rules, and saving, Undo and Redo. A test fails if a change to
   the rules alters one of four sample seasons, since it would alter people's saved ones too.
+- That a tab which has missed another's save never writes over it.
+- That a couple are never said to be in step if daily dances would still lose their clutch.
 - All that the page draws and says, including the forecast, the animation and distances in
   centimeters. Each couple's row of the calendar is read back for a whole season in two tanks.
 - That nothing panics.
@@ -84,11 +101,14 @@ These are only tested:
   from its goal, so it won't take a detour. Currents run only left or right.
 - A day with a meal and a night at home adds reach, and makes her clutches larger. Any other day
   does the opposite, and costs him a tenth of his brood. He swims less far in his last three days.
-- One that can't get home sleeps where it is, and grass can't be moved from under it.
+- One that can't get home sleeps where it is, and grass can't be moved from under it, unless a coral
+  or another tuft is in the same place.
 - Each minute of a dance lets each partner move its clock by an hour. Familiarity never fades.
 - Ripe eggs last for two dawns. A near miss is a dawn that ends with partners within 25 cm.
 - She takes the first swim at dawn, and then they take turns. Food reaches 11 cm from a feeder.
 - A tank keeps the most stars that it has ever earned, even after Undo or a new season.
+- All tabs show the same tank. One that has missed a save drops its next move, catches up and says
+  so. A save that can't be read gives a fresh page, and its text is kept as "seahorses.unread".
 - The page is always dark, as an aquarium's hall is.
 
 ## Where things are

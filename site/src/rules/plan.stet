@@ -1,5 +1,5 @@
 // All that the keeper has decided in one tank. This is what's saved and what Undo takes back. The
-// seahorses are always worked out from it afresh, so no saved text can put them in a wrong state.
+// seahorses are always worked out from it afresh, so their clocks and broods are never saved.
 import json { Json }
 import ./layout { Kind, Layout, Piece }
 import ./point { Point }

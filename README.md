@@ -13,19 +13,6 @@ has been tried only in Chromium.
     stet test           # runs the tests, some of them in Chromium
     stet release        # writes the site to site/dist
 
-## Open questions for the owner
-
-- **Should a swim feel the exact current?** It feels the average of eight samples. Of 24,000 random
-  swims, that decided 69 differently from the true average, all within 6 mm of the edge of reach. An
-  exact average would end that, but could change seasons that people have saved.
-- **Should a saved season outlast a change to the rules?** Only layouts are saved, so such a change
-  rewrites its calendar. Saving each day's outcome would keep it, at the cost of a new format.
-- **Should a save with more pieces than the tank supplies be refused?** Today it's played, and can
-  earn stars. Only editing makes one, but refusing it would also reset all four tanks of anyone
-  whose save was made before a supply was lowered.
-- **Should starting again, or going back to a morning, ask first?** Each drops days at one press,
-  and Undo can't bring them back after a reload or a change of tank.
-
 ## How to use it
 
 - Choose grass, a current or a feeder, and press the water to place it. Drag a piece to move it.
@@ -35,6 +22,32 @@ has been tried only in Chromium.
   about it, watch it again or go back to it.
 - Your tanks are saved in the browser. Undo takes back up to 200 moves or days, until you reload,
   change tanks or play in another tab. **How it works** lists the keys.
+
+## Looking ahead
+
+- **The outlook** is how the remaining days would go if the tank were left as it is. It follows
+  every change, even during a drag. Beside the goal are the young and stars that the season would
+  end with, and the first day of trouble from today on. A finished season has no outlook.
+- A day has **trouble** if, for any couple, there's no dance, eggs are let go, or either partner
+  can't reach food or get home. In a tie, the first couple listed is named. The page says "All is
+  ready" only if there's no trouble to come.
+- **Skip to trouble** plays the days before the first trouble, or the rest of the season if there's
+  none, as one step of Undo. It's disabled when the trouble is today or the season is over.
+- **Pick a later day** in the calendar to preview it. Picking the first trouble does too, and
+  follows that couple. The tank, the cards and the diary then show that day. Arranging still
+  changes today's tank, where only today's sleepers hold grass in place, and the preview follows.
+- A preview ends with **Back to today**, on picking today or a past day, watching a day or
+  reloading, and when the date or the tank changes. Watching and skipping start from today.
+- When a day is previewed or watched, the card's clocks and figures are from just before its dawn.
+- **Losses** are shown on played days and in the outlook alike. The calendar marks whoever is hungry
+  or stranded, a day's story says how many young he loses, and the ending adds up the young lost
+  and the clutches let go.
+
+Three things must always hold:
+
+- If the tank is left alone, every remaining day goes exactly as the outlook showed.
+- Looking ahead passes no day, earns no star, saves nothing and adds no step to Undo.
+- Every egg that a father has received is born, reported lost, or still in his pouch.
 
 ## The rules that it keeps
 
@@ -93,10 +106,17 @@ These are only tested:
   centimeters. Each couple's row of the calendar is read back for a whole season in two tanks.
 - That nothing panics.
 
+## What the owner has settled
+
+- **A swim feels the average of eight samples** of the current, and not the exact average.
+- **Only layouts are saved,** and the season is worked out from those. So a change to the rules or
+  the tanks also changes the seasons that people have saved.
+- **A save with more pieces than the tank supplies still plays,** and can earn stars.
+- **Starting again and going back don't ask first.**
+
 ## What was decided where the brief is silent
 
-- Nothing is random. Only each day's layout is saved, and the season is worked out from those. So a
-  change to the rules or the tanks also changes the seasons that people have saved.
+- Nothing is random.
 - A seahorse has 3 swims to find its partner, 2 to find food and 4 to get home. It never swims away
   from its goal, so it won't take a detour. Currents run only left or right.
 - A day with a meal and a night at home adds reach, and makes her clutches larger. Any other day

@@ -1,6 +1,6 @@
 import test_tabs { BrowserTab, css, open_tab }
 import ./helpers { open_tank, pieces, point, press_at }
-import ./rules/samples { arranged, solution }
+import ./rules/samples { almost, arranged, solution }
 
 with test_tabs
 
@@ -99,6 +99,21 @@ test "a season with no dances says what a star would take" {
   expect tab.count(css(".won")) == 0
   tab.click("Try again")
   expect tab.is_visible("Day 1 of 28")
+}
+
+test "the ending says how many young were lost, and how many clutches were let go" {
+  late = open_tank(:first_light, solution(:first_light), past: List.filled(4, almost(:first_light)))
+  for _ in 0..4 { late.click("Skip a week") }
+  expect late.texts(css(".young b")) == ["43"]
+  expect late.texts(css(".losses"))
+    == ["17 young were lost from pouches, and 3 clutches were let go."]
+
+  tab = open_tank(:spring_tides, almost(:spring_tides))
+  for _ in 0..4 { tab.click("Skip a week") }
+  expect tab.texts(css(".summary, .losses")) == [
+    "547 young were born, after 56 of 56 possible dances. The next star takes 600.",
+    "33 young were lost from pouches, and 0 clutches were let go.",
+  ]
 }
 
 test "the shortcuts choose, turn, remove, undo and watch" {

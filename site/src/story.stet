@@ -12,7 +12,7 @@ const expiring = "Her eggs won't keep until the next dawn."
 
 pub fn names(couple: Couple) -> Text { "{couple.her.name} & {couple.him.name}" }
 
-pub fn tell(day: Day) -> List<Line> { waking(day) + [meeting(day)] + outcome(day) + hardships(day) }
+pub fn tell(day: Day) -> List<Line> { waking(day) + [meeting(day)] + outcome(day) + evening(day) }
 
 // Runs some lines together, and is none if there aren't any.
 pub fn join(lines: [Line]) -> Text? {
@@ -61,6 +61,12 @@ pub fn outcome(day: Day) -> List<Line> {
 
 fn adjustment(name: Str, hours: Int) -> Text {
   "{name} {if hours > 0 { "slows" } else { "hurries" }} by {hours.abs().with_noun("hour", "hours")}"
+}
+
+// What went wrong after the dawn, and what it cost.
+pub fn evening(day: Day) -> List<Line> {
+  loss = Line { text: "{day.after.him.name} loses {day.young_lost} young.", mood: :sad }
+  if day.young_lost == 0 { hardships(day) } else { hardships(day) + [loss] }
 }
 
 pub fn hardships(day: Day) -> List<Line> {

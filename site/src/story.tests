@@ -73,3 +73,10 @@ test "a stranded father is named" {
   day.after.her.perch = day.her.noon.end()
   expect texts(hardships(day)) == ["Juno and Pip can't get home."]
 }
+
+test "a hungry father loses young each day, until his pouch is empty" {
+  entries = Season(:first_light, List.filled(8, Layout())).entries
+  last_lines = entries.map(entry => texts(tell(entry.days[0])).last() else "")
+  expect last_lines[..6] == [6, 6, 5, 5, 4, 4].map(young => "Pip loses {young} young.")
+  expect last_lines[6..].all(line => line == "Juno and Pip can't reach food.")
+}

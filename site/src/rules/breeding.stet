@@ -21,9 +21,11 @@ pub type Cycle {
   pub readonly pouch: Brood?,
   pub readonly eggs_received: Int,
   pub readonly young_born: Int = 0,
+  pub readonly young_lost: Int = 0,
 } where -hours_eggs_keep < ripe_in <= 1000
-  // The young who've been born, and those still to come, never outnumber the eggs received.
-  claim 0 <= @young_born and @young_born + (@pouch?.living else 0) <= @eggs_received
+  // Every egg that he has received is born, lost, or still in his pouch.
+  claim 0 <= @young_born and 0 <= @young_lost
+  claim @young_born + @young_lost + (@pouch?.living else 0) == @eggs_received
 
 // A season opens with her partway through a clutch, and him carrying the one before.
 pub fn Cycle.new(pace: Pace, ripe_in: Hours, due_in: Hours, eggs: Eggs) -> Cycle {
@@ -172,10 +174,16 @@ fn Cycle.adjustment(self, max_hours: Size) -> (Int, Int) {
   (hours, -hours)
 }
 
-// A brood loses a tenth of its young, rounded up, on each of their father's hard days.
-pub fn Cycle.neglect_brood(edit self) {
+// A brood loses a tenth of its young, rounded up, on each of their father's hard days. This returns
+// how many that is.
+pub fn Cycle.neglect_brood(edit self) -> ignorable Eggs {
   claim @ripe_in == old @ripe_in and @free_in() == old @free_in()
+  claim @young_lost == old @young_lost + result
 
-  brood = @pouch else return
-  @pouch = Brood { ..brood, living: brood.living * 9 / 10 }
+  brood = @pouch else return 0
+  living = brood.living * 9 / 10
+  lost = brood.living - living
+  @young_lost += lost
+  @pouch = Brood { ..brood, living }
+  lost
 }

@@ -24,6 +24,7 @@ pub data Day {
   her: Outing,
   him: Outing,
   dance: Dance?,
+  young_lost: Eggs,
   after: Couple,
 }
 
@@ -109,6 +110,13 @@ pub fn Couple.live_day(self, habitat: Habitat) -> Day {
         == if result.him.is_easy(@him.home) { living } else { living - living.ceil_div(10) }
   }
 
+  // The day reports every one that leaves his pouch, as born or as lost.
+  claim result.after.cycle.young_lost == @cycle.young_lost + result.young_lost
+  claim (@cycle.pouch?.living else 0) + (passed else 0)
+    == (result.night.birth?.young else 0)
+      + result.young_lost
+      + (result.after.cycle.pouch?.living else 0)
+
   // Neither gets anywhere except by swims that are within its own reach.
   claim result.her.leads(@her.perch, result.after.her.perch, habitat)
   claim result.him.leads(@him.perch, result.after.him.perch, habitat)
@@ -138,8 +146,8 @@ pub fn Couple.live_day(self, habitat: Habitat) -> Day {
 
   her = couple.her.finish_day(her_dawn, habitat, her_reach)
   him = couple.him.finish_day(his_dawn, habitat, his_reach)
-  if not him.has_eaten or not couple.him.is_home() { couple.cycle.neglect_brood() }
-  Day { night, is_he_heavy, her, him, dance, after: couple }
+  young_lost = if him.has_eaten and couple.him.is_home() { 0 } else { couple.cycle.neglect_brood() }
+  Day { night, is_he_heavy, her, him, dance, young_lost, after: couple }
 }
 
 // The perches that she and he have been on, once each has had this many turns. She goes first, and

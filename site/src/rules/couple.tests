@@ -133,3 +133,10 @@ test "a father who can't get home loses some of the brood, though he has eaten" 
   expect day.him.has_eaten and not day.after.him.is_home()
   expect day.after.cycle.pouch?.living == 54
 }
+
+test "a hard day's loss counts eggs that passed that morning, and never young born then" {
+  ready = pair(ripe_in: 24, due_in: 24)
+  expect ready.live_day(meadow(bridge, feeders: [])).young_lost == 10
+  expect ready.live_day(meadow([], feeders: [])).young_lost == 0
+  expect pair().live_day(meadow(bridge)).young_lost == 0
+}

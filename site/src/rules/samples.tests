@@ -41,6 +41,23 @@ pub fn solution(tank: Tank) -> Layout {
   }
 }
 
+// The solution with one tuft a centimeter or two out. It starts well, and then goes wrong: on day 4
+// in First Light and the Lagoon, and on day 12 in Spring Tides.
+pub fn almost(tank: Tank) -> Layout {
+  match tank {
+    :first_light => arranged([(340, 320), (520, 300), (670, 320)], [(500, 220)])
+    :outflow => panic("there's no such sample for the Outflow")
+    :spring_tides => arranged(
+      [(660, 310), (330, 360), (800, 250), (210, 310), (570, 340), (450, 310)],
+      [(590, 360)],
+    )
+    :lagoon => arranged(
+      [(470, 340), (340, 340), (840, 280), (580, 270), (730, 270), (220, 250), (590, 280)],
+      [(530, 390), (550, 370)],
+    )
+  }
+}
+
 // A whole season in which the keeper often leaves out a tuft, a different one each day. In Spring
 // Tides that gives dances, misses, strandings, births and a lost clutch, on different days for
 // each couple.

@@ -78,6 +78,18 @@ pub fn Season.dances(self) -> Int {
   @couples.sum(couple => couple.familiarity)
 }
 
+pub fn Season.young_lost(self) -> Int {
+  claim result == @entries.sum(entry => entry.days.sum(losses))
+
+  proof totals_match_the_calendar(self, @entries.size)
+  @couples.sum(couple => couple.cycle.young_lost)
+}
+
+pub fn Season.clutches_let_go(self) -> Int {
+  @entries.sum(entry => entry.days.count(day => day.night.were_eggs_dropped))
+}
+
+spec fn losses(day: Day) -> Int { day.young_lost }
 spec fn births(day: Day) -> Int { day.night.birth?.young else 0 }
 
 spec fn meetings(day: Day) -> Int {

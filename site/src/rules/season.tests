@@ -110,7 +110,7 @@ test "whole seasons keep the rules, as the keeper moves things" (tank: Tank, jol
 
   season = Season(tank, layouts)
   for position, first in tank.couples() {
-    var before = first, eggs = 60, young = 0, is_carrying = true
+    var before = first, eggs = 60, young = 0, lost = 0, is_carrying = true
     for entry in season.entries {
       day = entry.days[position]
       expect day.her.dawn.start() == before.her.perch and day.him.dawn.start() == before.him.perch
@@ -126,7 +126,8 @@ test "whole seasons keep the rules, as the keeper moves things" (tank: Tank, jol
         (eggs, is_carrying) = (eggs + clutch, true)
       }
 
-      expect young <= eggs
+      lost += day.young_lost
+      expect young <= eggs and young + lost + (day.after.cycle.pouch?.living else 0) == eggs
       before = day.after
     }
 

@@ -94,6 +94,7 @@ pub fn Tank.couples(self) -> List<Couple> {
       and couple.him.perch == couple.him.home
       and couple.familiarity == 0
       and couple.cycle.young_born == 0
+      and couple.cycle.young_lost == 0
       and couple.cycle.eggs_received == 60
   }
 

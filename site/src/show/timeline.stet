@@ -60,6 +60,6 @@ pub fn caption(day: Day, act: Act) -> Text {
     :dancing(_) | :longing => story.meeting(day).text
     :passing | :foraging | :feeding =>
       story.join(story.outcome(day)) else "Their clocks run on unchanged."
-    :homing => story.join(story.hardships(day)) else "Well fed, they head for home."
+    :homing => story.join(story.evening(day)) else "Well fed, they head for home."
   }
 }

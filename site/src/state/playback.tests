@@ -1,4 +1,4 @@
-import test_tabs { BrowserTab, css, wait }
+import test_tabs { BrowserTab, becomes_true, css, wait }
 import ../helpers { open_tank, pieces, press_at }
 import ../rules/layout { Layout }
 import ../rules/samples { solution }
@@ -42,6 +42,7 @@ test "a couple who don't meet don't dance" {
   expect caption(tab) == "They are kept apart by 69 cm."
   wait(2s)
   expect caption(tab) == "Their clocks run on unchanged."
+  expect becomes_true(3s, () => caption(tab) == "Juno and Pip can't reach food. Pip loses 6 young.")
 }
 
 test "a day counts once, however its show is cut short" {

@@ -36,7 +36,7 @@ pub view CoupleCards() {
             <Lines lines={story.tell(day)}/>
             <p class="reaches">{story.reaches(day)}</p>
           } else {
-            <Lines lines={[story.meeting(day)] + story.hardships(day)}/>
+            <Lines lines={[story.meeting(day)] + story.evening(day)}/>
           }
         </div>
       }

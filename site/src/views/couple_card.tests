@@ -8,7 +8,7 @@ with test_tabs
 test "without a meeting, both clocks lose exactly a day" {
   tab = open_tank(:first_light, Layout())
   expect tab.texts(css(".forecast li"))
-    == ["They are kept apart by 69 cm.", "Juno and Pip can't reach food."]
+    == ["They are kept apart by 69 cm.", "Juno and Pip can't reach food.", "Pip loses 6 young."]
   expect tab.texts(css(".clock b")) == ["5 d 0 h", "7 d 0 h"]
   tab.click("Skip a day")
   expect tab.texts(css(".clock b")) == ["4 d 0 h", "6 d 0 h"]
@@ -57,7 +57,7 @@ test "the forecast says when he's too heavy to reach the feeder, and shows how f
   for _ in 0..3 { tab.click("Skip a day") }
   expect tab.texts(css(".reaches"))
     == ["In still water, Juno swims 20 cm at a time, and Pip 17. He's heavy with young."]
-  expect tab.texts(css(".forecast .mood-sad")) == ["Pip can't reach food."]
+  expect tab.texts(css(".forecast .mood-sad")) == ["Pip can't reach food.", "Pip loses 6 young."]
   expect tab.count(css(".reach")) == 1
 }
 
@@ -76,6 +76,8 @@ test "each couple's card has its own forecast" {
     "They are kept apart by 59 cm.",
     "They just miss each other, by 25 cm.",
   ]
+  expect tab.texts(css(".forecast li:last-child"))
+    == ["Ember loses 6 young.", "Sol loses 6 young.", "Kelp loses 6 young."]
   tab.click("Rosa & Kelp")
   expect tab.texts(css(".tag"))[0] == "25 cm apart"
 }

@@ -9,7 +9,7 @@
 .stars { color: #3f627d; font-size: 2rem; line-height: 1.1; letter-spacing: 0.1em }
 .won { color: var(--gold); text-shadow: 0 0 18px rgb(255 210 125 / 0.6) }
 h2 { font-size: 1.7rem }
-.summary { margin-bottom: 6px; color: var(--mist) }
+.summary, .losses { margin-bottom: 6px; color: var(--mist) }
 
 @media (min-width: 760px) {
   .ending {

@@ -10,6 +10,11 @@ table verdict(stars: Int) -> Str {
   else => "Perfectly in step"
 }
 
+fn losses(young: Int, clutches: Int) -> Text {
+  lost = young.with_noun("young was", "young were")
+  "{lost} lost from pouches, and {clutches.with_noun("clutch was", "clutches were")} let go."
+}
+
 pub view Ending() {
   live young = keeper.season.young_born()
   live stars = keeper.tank.stars(@young)
@@ -24,6 +29,7 @@ pub view Ending() {
       "{@young} young were born, after {keeper.season.dances()} of {@chances} possible dances."
       if goals(keeper.tank).get(@stars) is some(goal) { " The next star takes {goal}." }
     </p>
+    <p class="losses">{losses(keeper.season.young_lost(), keeper.season.clutches_let_go())}</p>
     <div class="row">
       <button on.click={keeper.start_again()}>"Try again"</button>
       if Tank.all.get(Int(keeper.tank) + 1) is some(next) {

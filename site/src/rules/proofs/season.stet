@@ -54,6 +54,8 @@ proof fn totals_match_the_calendar(season: Season, days: Size) {
   spec couples = couples_after(season.entries[..days], season.tank)
   claim couples.sum(couple => couple.cycle.young_born)
     == season.entries[..days].sum(entry => entry.days.sum(births))
+  claim couples.sum(couple => couple.cycle.young_lost)
+    == season.entries[..days].sum(entry => entry.days.sum(losses))
   claim couples.sum(couple => couple.familiarity)
     == season.entries[..days].sum(entry => entry.days.sum(meetings))
 
@@ -70,11 +72,14 @@ proof fn totals_grow(couples: [Couple], days: [Day]) {
   require couples.size == days.size
   require every i, day in days {
     day.after.cycle.young_born == couples[i].cycle.young_born + births(day)
+      and day.after.cycle.young_lost == couples[i].cycle.young_lost + losses(day)
       and day.after.familiarity == couples[i].familiarity + meetings(day)
   }
 
   claim days.map(day => day.after).sum(couple => couple.cycle.young_born)
     == couples.sum(couple => couple.cycle.young_born) + days.sum(births)
+  claim days.map(day => day.after).sum(couple => couple.cycle.young_lost)
+    == couples.sum(couple => couple.cycle.young_lost) + days.sum(losses)
   claim days.map(day => day.after).sum(couple => couple.familiarity)
     == couples.sum(couple => couple.familiarity) + days.sum(meetings)
 
@@ -82,16 +87,19 @@ proof fn totals_grow(couples: [Couple], days: [Day]) {
 }
 
 // Up to any day, the births in a couple's row of the calendar never outnumber the eggs that the row
-// shows passing, with the 60 that he began with.
+// shows passing, with the 60 that he began with. The rest were reported lost, or are in his pouch.
 pub proof fn no_row_has_more_young_than_eggs(season: Season, position: Size, days: Size) {
   require position < season.tank.couples().size and days <= season.entries.size
 
   spec so_far = season.entries[..days]
   spec young = so_far.sum(entry => entry.days.get(position)?.night.birth?.young else 0)
+  spec lost = so_far.sum(entry => Int(entry.days.get(position)?.young_lost else 0))
   spec eggs = 60 + so_far.sum(entry => entry.days.get(position)?.eggs_passed() else 0)
   claim couples_after(so_far, season.tank).get(position) is some(couple)
     and couple.cycle.young_born == young
+    and couple.cycle.young_lost == lost
     and couple.cycle.eggs_received == eggs
+    and young + lost + (couple.cycle.pouch?.living else 0) == eggs
   claim young <= eggs
 
   if days > 0 { no_row_has_more_young_than_eggs(season, position, days - 1) }

@@ -36,6 +36,7 @@ pub view PastDay(day: Day) {
       } else {
         <Bead fullness={@cycle.ripeness()}/>
       }
+      <Hardships is_hungry={not day.her.has_eaten} is_stranded={not day.after.her.is_home()}/>
     </g>
     <g transform="translate(0 {his_row})" style.--hue={day.after.him.hue}>
       if day.night.birth is some(birth) {
@@ -45,6 +46,7 @@ pub view PastDay(day: Day) {
       } else {
         <Bead fullness={@cycle.gestation()}/>
       }
+      <Hardships is_hungry={not day.him.has_eaten} is_stranded={not day.after.him.is_home()}/>
     </g>
   </Column>
 }
@@ -98,6 +100,22 @@ view Dropped() {
   <path class="dropped" d="M -6 -6 L 6 6 M 6 -6 L -6 6"/>
 }
 
+// These sit on the shoulders of a seahorse's own mark, so that all three can be seen at once.
+view Hardships(is_hungry: Bool, is_stranded: Bool) {
+  if is_hungry { <Hungry transform="translate(-8 -11)"/> }
+  if is_stranded { <Stranded transform="translate(8 -11)"/> }
+}
+
+// An empty bowl.
+view Hungry(...path) {
+  <path class="hungry" d="M -5 -2.5 H 5 A 5 5.5 0 0 1 -5 -2.5 Z" .../>
+}
+
+// A moon, for a night away from home.
+view Stranded(...path) {
+  <path class="stranded" d="M 0 -5 A 5 5 0 1 0 5 1.5 A 4.2 4.2 0 0 1 0 -5 Z" .../>
+}
+
 view Born(text: Str) {
   <g class="born">
     <path d={star_path}/>
@@ -113,6 +131,8 @@ pub view Legend(has_tide: Bool) {
     <Key label="Eggs pass"><Passing/></Key>
     <Key label="Eggs lost"><Dropped/></Key>
     <Key label="Birth"><Born text=""/></Key>
+    <Key label="Hungry"><Hungry transform="scale(2)"/></Key>
+    <Key label="Stranded"><Stranded transform="scale(2)"/></Key>
     <Key label="Expected"><circle class="expected" style.--hue={200} r="9"/></Key>
     if has_tide {
       <Key label="Tide"><path class="tidal" d="M -7 -5 l 5 5 l -5 5 M 2 -5 l 5 5 l -5 5"/></Key>

@@ -2,7 +2,7 @@ import test_tabs { BrowserTab, css }
 import ../helpers { open_tank, pieces }
 import ../rules/couple { Day }
 import ../rules/layout { Layout }
-import ../rules/samples { arranged, eventful, solution }
+import ../rules/samples { almost, arranged, eventful, solution }
 import ../rules/season { Season }
 import ../rules/tanks { Tank }
 import ../story
@@ -102,8 +102,14 @@ fn days_when(season: Season, position: Int, holds: fn(Day) -> Bool) -> List<Int>
   season.entries.filter(entry => holds(entry.days[position])).map(entry => entry.number)
 }
 
+const hungry_her = "> g:first-of-type .hungry"
+const hungry_him = "> g:last-of-type .hungry"
+const stranded_her = "> g:first-of-type .stranded"
+const stranded_him = "> g:last-of-type .stranded"
+
 const past_marks: List<Text> = [
   ".danced", ".passing", ".near-miss", ".apart", ".born", ".dropped", ".vacant",
+  hungry_her, hungry_him, stranded_her, stranded_him,
 ]
 
 fn has_mark(day: Day, mark: Str) -> Bool {
@@ -115,6 +121,10 @@ fn has_mark(day: Day, mark: Str) -> Bool {
     ".born" => day.night.birth is not none
     ".dropped" => day.night.were_eggs_dropped
     ".vacant" => day.after.cycle.pouch is none and day.night.birth is none
+    calendar.hungry_her => not day.her.has_eaten
+    calendar.hungry_him => not day.him.has_eaten
+    calendar.stranded_her => day.her.dusk.end() != day.after.her.home
+    calendar.stranded_him => day.him.dusk.end() != day.after.him.home
     else => panic("there's no such mark")
   }
 }
@@ -135,7 +145,17 @@ test "each couple's row shows every meeting, near miss and birth of a season, an
   }
 
   // The season has to have each of them for this to show anything.
-  expect past_marks.all(mark => tank == :lagoon or tab.count(css(".day {mark}")) > 0)
+  expect past_marks.all(mark => tank == :lagoon or tab.count(css(".column {mark}")) > 0)
+}
+
+test "hunger and stranding are marked on each seahorse's own row, and are in the legend" {
+  layout = almost(:spring_tides)
+  tab = open_tank(:spring_tides, layout, past: List.filled(21, layout))
+  expect row(tab, 0, hungry_him) == [12, 13, 14] and row(tab, 0, stranded_him) == [12, 13]
+  expect row(tab, 0, hungry_her) == [14] and row(tab, 0, stranded_her).is_empty()
+  expect row(tab, 1, ".hungry").is_empty() and row(tab, 1, ".stranded").is_empty()
+  expect tab.texts(css(".legend li:has(.hungry)")) == ["Hungry"]
+  expect tab.texts(css(".legend li:has(.stranded)")) == ["Stranded"]
 }
 
 test "the diary tells each couple's own story of the day that's picked" {

@@ -30,3 +30,9 @@ pub fn open_tank(tank: Tank, layout: Layout, past: List<Layout> = []) -> Browser
   tab.visit("/")
   tab
 }
+
+// What's said beside the goal: how the season would end, and its first trouble.
+pub fn outlook_of(tab: BrowserTab) -> List<Text> { tab.texts(css(".prospect, .trouble")) }
+
+// Moves the piece with this id by a centimeter.
+pub fn nudge(tab: BrowserTab, id: Int, arrow: Str) { tab.press_in(css("#piece-{id}"), arrow) }

@@ -4,6 +4,8 @@ import ./rules/breeding { Cycle }
 import ./rules/couple { Couple, Day }
 import ./rules/dance
 import ./rules/seahorse { Seahorse }
+import ./rules/season { Season }
+import ./rules/trouble { Trouble }
 
 pub type Mood = glad | plain | sad
 pub data Line { key text: Text, mood: Mood }
@@ -98,4 +100,10 @@ pub fn timing(cycle: Cycle) -> Text {
   hours = cycle.lead().abs().with_noun("hour", "hours")
   if cycle.lead().abs() <= 1 { return "Their clocks are in step." }
   if cycle.lead() > 0 { "Her eggs are {hours} ahead." } else { "His pouch is {hours} ahead." }
+}
+
+// When a couple's trouble comes, as in "Juno & Pip, on day 4".
+pub fn whose_and_when(trouble: Trouble, season: Season) -> Text {
+  when = if trouble.day == season.today() { "today, day" } else { "on day" }
+  "{names(season.couples[trouble.position])}, {when} {trouble.day}"
 }

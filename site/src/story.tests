@@ -1,7 +1,6 @@
 import ./rules/breeding { Pace }
 import ./rules/layout { Layout, nearest_spot }
 import ./rules/samples { solution }
-import ./rules/season { Season }
 import ./rules/swimming { Habitat }
 import ./rules/tanks { Tank }
 

@@ -43,13 +43,27 @@ pub fn Season.new(tank: Tank, layouts: [Layout]) -> Season {
   claim result.tank == tank and result.entries.map(entry => entry.layout) == layouts
 
   var season = Season { tank, entries: [], couples: tank.couples() }
-  for layout in layouts {
-    entry = season.next_entry(layout)
-    season.couples = entry.days.map(day => day.after)
-    season.entries.push(entry)
-  }
+  for layout in layouts { season.pass_day(layout) }
 
   season
+}
+
+fn Season.pass_day(edit self, layout: Layout) {
+  entry = @next_entry(layout)
+  @couples = entry.days.map(day => day.after)
+  @entries.push(entry)
+}
+
+// The outlook: the whole season as it would end, if the tank were left like this from today on.
+pub fn Season.left_alone(self, layout: Layout) -> Season {
+  claim result.tank == @tank and result.entries.size == max(@entries.size, 28)
+  claim result.entries[..@entries.size] == @entries
+  claim every i in @entries.size..result.entries.size { result.entries[i].layout == layout }
+
+  var whole = self
+  while not whole.is_over() { whole.pass_day(layout) }
+
+  whole
 }
 
 // What the next day would bring, with the tank arranged like this.
@@ -60,6 +74,9 @@ pub fn Season.next_entry(self, layout: Layout) -> Entry {
   habitat = @tank.habitat(layout, number)
   Entry { number, layout, habitat, days: @couples.map(couple => couple.live_day(habitat)) }
 }
+
+// The number of the day whose dawn is next.
+pub fn Season.today(self) -> Int { @entries.size + 1 }
 
 pub fn Season.is_over(self) -> Bool { @entries.size >= season_days }
 

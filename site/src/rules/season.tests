@@ -134,3 +134,12 @@ test "whole seasons keep the rules, as the keeper moves things" (tank: Tank, jol
     expect season.couples[position].cycle.young_born == young
   }
 }
+
+test "from any day of a season, the outlook is the season that's then played" {
+  tank = Tank.all[each(0..4)]
+  for gone in 0..=season_days {
+    past = eventful(tank)[..gone]
+    played = Season(tank, past + List.filled(season_days - gone, solution(tank)))
+    expect Season(tank, past).left_alone(solution(tank)) == played
+  }
+}

@@ -35,3 +35,9 @@
 }
 
 .step.reached::before { color: var(--gold) }
+
+.outlook { padding-top: 7px; border-top: 1px solid var(--line); font-size: 0.9rem }
+.prospect { color: var(--mist) }
+.prospect b { color: var(--foam) }
+.trouble { color: var(--rose) }
+.trouble.clear { color: var(--leaf) }

@@ -1,6 +1,8 @@
-// What this tank asks of the keeper, and how many young have been born in it.
+// What this tank asks of the keeper, how many young have been born in it, and how it would end.
 import ../rules/tanks { briefing, goals }
 import ../state/keeper
+import ../state/outlook
+import ../story
 
 pub view Goal() {
   live young = keeper.season.young_born()
@@ -20,5 +22,25 @@ pub view Goal() {
         }
       </div>
     </div>
+    if not keeper.season.is_over() { <Outlook/> }
   </section>
+}
+
+view Outlook() {
+  live young = outlook.season.young_born()
+  live stars = keeper.tank.stars(@young)
+
+  <div class="outlook">
+    <p class="prospect">
+      "Outlook: " <b>"{@young} young"</b> " and "
+      <b>
+        if @stars == 0 { "no stars" } else { {@stars.with_noun("star", "stars")} }
+      </b>
+    </p>
+    if outlook.trouble is some(trouble) {
+      <p class="trouble">"First trouble: {story.whose_and_when(trouble, keeper.season)}"</p>
+    } else {
+      <p class="trouble clear">"No trouble ahead"</p>
+    }
+  </div>
 }

@@ -82,6 +82,11 @@ fn coaching(day: Day) -> Text {
   } else if arranging.layout.of_kind(:feeder).is_empty() {
     "They'll meet! Now hang a feeder close to a perch on their way."
   } else {
-    story.join(story.hardships(day)) else "All is ready. Watch the dawn."
+    story.join(story.hardships(day)) else readiness()
   }
+}
+
+fn readiness() -> Text {
+  trouble = outlook.trouble else return "All is ready. Watch the dawn."
+  "There's trouble for {story.whose_and_when(trouble, keeper.season)}."
 }

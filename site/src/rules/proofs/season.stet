@@ -15,6 +15,20 @@ pub proof fn the_forecast_is_exact(season: Season, layout: Layout, later: Season
   prove if season.next_entry(layout) returns forecast { later.entries[gone].days == forecast.days }
 }
 
+// However many days pass with the tank left alone, they go as the outlook showed.
+pub proof fn the_outlook_is_exact(season: Season, layout: Layout, days: Size, later: Season) {
+  require later.tank == season.tank and later.entries.size <= season_days
+  require later.entries.map(entry => entry.layout)
+    == season.entries.map(entry => entry.layout) + List.filled(days, layout)
+  claim if season.left_alone(layout) returns outlook {
+    later.entries == outlook.entries[..later.entries.size]
+  }
+
+  if season.left_alone(layout) returns outlook {
+    same_layouts_give_same_days(outlook, later, later.entries.size)
+  }
+}
+
 // Two seasons in one tank are alike for as long as their layouts are. So going back to a morning,
 // or loading a saved season, brings back the very same days.
 pub proof fn same_layouts_give_same_days(one: Season, other: Season, days: Size) {

@@ -180,7 +180,7 @@ test "a phone's calendar scrolls to the latest day" {
   tab = open_tab("/")
   tab.resize(390, 800)
   for _ in 0..3 { tab.click("Skip a week") }
-  latest = tab.bounding_box(css("button.day:last-of-type"))
+  latest = tab.bounding_box("Day 21")
   expect 60.0 < latest.x and latest.x + latest.width < 390.0
 }
 
@@ -201,7 +201,7 @@ test "every tooltip on the page can be reached with Tab" {
   // This leaves no button disabled.
   for step in ["Skip a day", "Skip a day", "Undo"] { tab.click(step) }
   var tips = Set<Text?>()
-  for _ in 0..60 {
+  for _ in 0..90 {
     tab.press("tab")
     if tab.count(css("[data-tip]:focus")) == 1 {
       tips.add(tab.attribute(css(":focus"), "data-tip"))

@@ -6,13 +6,6 @@ svg { stroke-linecap: round; stroke-linejoin: round }
 .bead.ripe { stroke: #fff3d6; stroke-width: 2 }
 .vacant { fill: var(--panel); stroke: hsl(var(--hue) 50% 60%); stroke-width: 1.5 }
 
-.expected {
-  fill: var(--panel);
-  stroke: hsl(var(--hue) 80% 74%);
-  stroke-width: 1.5;
-  stroke-dasharray: 3 3;
-}
-
 .link { stroke: var(--gold); stroke-opacity: 0.4 }
 .danced { fill: var(--gold) }
 .near-miss { fill: none; stroke: var(--rose); stroke-width: 1.4 }
@@ -21,6 +14,7 @@ svg { stroke-linecap: round; stroke-linejoin: round }
 .dropped { stroke: var(--rose); stroke-width: 2.5 }
 .hungry { fill: var(--panel); stroke: #ff8a70; stroke-width: 1.6 }
 .stranded { fill: #c3b5ff; stroke: var(--panel); stroke-width: 1.5; paint-order: stroke }
+.hatching { stroke: #4d7896; stroke-width: 3 }
 .tidal { fill: none; stroke: #8fdcff; stroke-width: 2 }
 .born path { fill: var(--foam) }
 .born text { fill: var(--deep); font-size: 10.5px; font-weight: 700; text-anchor: middle }

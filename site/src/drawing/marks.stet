@@ -1,6 +1,5 @@
 // The calendar's marks. A couple's day is a column: her eggs, then their meeting, then his pouch.
-import ../rules/breeding { dawns_in }
-import ../rules/couple { Couple, Day }
+import ../rules/couple { Day }
 import ../rules/dance
 
 const her_row = -25
@@ -11,18 +10,12 @@ const heart_path = "M 0 6 C -10 -1 -5 -9 0 -3.5 C 5 -9 10 -1 0 6 Z"
 const star_path = "M 0 -14 L 4 -9.7 L 9.9 -9.9 L 9.7 -4 L 14 0 L 9.7 4 L 9.9 9.9 L 4 9.7 L 0 14"
   + " L -4 9.7 L -9.9 9.9 L -9.7 4 L -14 0 L -9.7 -4 L -9.9 -9.9 L -4 -9.7 Z"
 
-view Column(children: view()) {
-  <svg class="column" viewBox="-15 -40 30 80" aria-hidden="true">
-    <path class="thread" d="M -15 {her_row} h 30 M -15 {his_row} h 30"/>
-    children()
-  </svg>
-}
-
-pub view PastDay(day: Day) {
+pub view Column(day: Day) {
   live cycle = day.after.cycle
   live were_eggs_passed = day.dance?.exchange is some(:eggs_passed(_))
 
-  <Column>
+  <svg class="column" viewBox="-15 -40 30 80" aria-hidden="true">
+    <path class="thread" d="M -15 {her_row} h 30 M -15 {his_row} h 30"/>
     match day.meeting() {
       :danced => if @were_eggs_passed { <Passing/> } else { <Danced day={day}/> }
       :near_miss => <NearMiss/>
@@ -48,24 +41,7 @@ pub view PastDay(day: Day) {
       }
       <Hardships is_hungry={not day.him.has_eaten} is_stranded={not day.after.him.is_home()}/>
     </g>
-  </Column>
-}
-
-// A day that's still to come, marked if either clock, left alone, would run out on it.
-pub view FutureDay(couple: Couple, days_ahead: Int) {
-  <Column>
-    if not couple.cycle.is_ripe() and dawns_in(couple.cycle.ripe_in) == days_ahead {
-      <circle class="expected eggs" style.--hue={couple.her.hue} cy={her_row} r="9"/>
-    }
-    if dawns_in(couple.cycle.free_in()) == days_ahead {
-      <path
-        class="expected birth"
-        style.--hue={couple.him.hue}
-        transform="translate(0 {his_row}) scale(0.85)"
-        d={star_path}
-      />
-    }
-  </Column>
+  </svg>
 }
 
 view Bead(fullness: F64) {
@@ -107,9 +83,7 @@ view Hardships(is_hungry: Bool, is_stranded: Bool) {
 }
 
 // An empty bowl.
-view Hungry(...path) {
-  <path class="hungry" d="M -5 -2.5 H 5 A 5 5.5 0 0 1 -5 -2.5 Z" .../>
-}
+view Hungry(...path) {<path class="hungry" d="M -5 -2.5 H 5 A 5 5.5 0 0 1 -5 -2.5 Z" .../>}
 
 // A moon, for a night away from home.
 view Stranded(...path) {
@@ -133,7 +107,9 @@ pub view Legend(has_tide: Bool) {
     <Key label="Birth"><Born text=""/></Key>
     <Key label="Hungry"><Hungry transform="scale(2)"/></Key>
     <Key label="Stranded"><Stranded transform="scale(2)"/></Key>
-    <Key label="Expected"><circle class="expected" style.--hue={200} r="9"/></Key>
+    <Key label="Outlook">
+      <path class="hatching" d="M -12 0 L 0 -12 M -12 12 L 12 -12 M 0 12 L 12 0"/>
+    </Key>
     if has_tide {
       <Key label="Tide"><path class="tidal" d="M -7 -5 l 5 5 l -5 5 M 2 -5 l 5 5 l -5 5"/></Key>
     }

@@ -93,13 +93,6 @@ pub fn Cycle.gestation(self) -> F64 {
 
 fn share_done(left: Int, whole: Hours) -> F64 { (1.0 - F64(left) / F64(whole)).clamp(0.0, 1.0) }
 
-// How many dawns it takes for this many hours to go by.
-pub fn dawns_in(hours: Int) -> Int {
-  claim 24 * (result - 1) < hours <= 24 * result
-
-  hours.ceil_div(hours_a_day)
-}
-
 // What happened between one dawn and the next.
 pub data Night { birth: Birth?, were_eggs_dropped: Bool }
 

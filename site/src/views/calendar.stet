@@ -1,8 +1,9 @@
 // The paired calendar, and the diary of whichever day is picked in it.
 import icons { Icon }
 import ../drawing/marks
-import ../rules/season { Entry, season_days }
+import ../rules/season { Entry }
 import ../state/keeper
+import ../state/outlook
 import ../state/playback
 import ../story
 import ./couple_card { Name }
@@ -39,27 +40,21 @@ pub view Calendar() {
           </div>
         }
       </div>
-      for entry in keeper.season.entries {
+      for entry in outlook.season.entries {
         <button
           class="plain day"
+          class.foreseen={entry.number >= outlook.today}
           aria-label="Day {entry.number}"
+          aria-current={if entry.number == outlook.today { "date" } else { "false" }}
           aria-pressed={entry.number == @shown_day}
           on.click={@picked_day = entry.number}
         >
           <Date number={entry.number}/>
-          for i, day in entry.days key i { <marks.PastDay day={day}/> }
+          for i, day in entry.days key i { <marks.Column day={day}/> }
         </button>
       }
-      for number in @days_gone + 1..=season_days {
-        <div class="day" class.next={number == @days_gone + 1} aria-hidden="true">
-          <Date number={number}/>
-          for couple in keeper.season.couples key couple.her.name {
-            <marks.FutureDay couple={couple} days_ahead={number - @days_gone}/>
-          }
-        </div>
-      }
     </div>
-    if keeper.season.entries.get(@shown_day - 1) is some(entry) { <Diary entry={entry}/> }
+    if outlook.season.entries.get(@shown_day - 1) is some(entry) { <Diary entry={entry}/> }
   </section>
 }
 
@@ -79,14 +74,18 @@ view Diary(entry: Entry) {
   <div class="diary">
     <header>
       <h3>"Day {entry.number}"</h3>
-      <button class="ghost small" on.click={playback.replay(entry)}>
-        <Icon name={icons.play}/>
-        "Watch again"
-      </button>
-      <button class="ghost small" on.click={keeper.rewind(entry.number)}>
-        <Icon name={icons.history}/>
-        "Go back to this morning"
-      </button>
+      if entry.number < outlook.today {
+        <button class="ghost small" on.click={playback.replay(entry)}>
+          <Icon name={icons.play}/>
+          "Watch again"
+        </button>
+        <button class="ghost small" on.click={keeper.rewind(entry.number)}>
+          <Icon name={icons.history}/>
+          "Go back to this morning"
+        </button>
+      } else {
+        <p class="unplayed">"Not played yet. Today is day {outlook.today}."</p>
+      }
     </header>
     <div class="entries">
       for i, day in entry.days key i {

@@ -1,5 +1,5 @@
 import test_tabs { BrowserTab, css }
-import ../helpers { open_tank, pieces }
+import ../helpers { nudge, open_tank, pieces }
 import ../rules/couple { Day }
 import ../rules/layout { Layout }
 import ../rules/samples { almost, arranged, eventful, solution }
@@ -9,17 +9,27 @@ import ../story
 
 with test_tabs
 
-// The days whose columns have this mark.
-fn days_with(tab: BrowserTab, mark: Str) -> List<Int> {
-  tab.texts(css(".day:has({mark}) .date")).map(text => text.to_int() else panic("it has a tide"))
+// The days whose columns have this mark, among those that are played or else in the outlook.
+fn days_with(tab: BrowserTab, mark: Str, among: Str = ":not(.foreseen)") -> List<Int> {
+  dates = tab.texts(css(".day{among}:has({mark}) .date"))
+  dates.map(text => text.replace("›", "").replace("‹", "").trim().to_int() else panic("{text}"))
 }
 
-test "the expected days draw together as a couple dances" {
-  tab = open_tank(:first_light, solution(:first_light))
-  expect days_with(tab, ".expected.eggs") == [5] and days_with(tab, ".expected.birth") == [7]
-  expect tab.count(css(".diary")) == 0
-  tab.click("Skip a day")
-  expect days_with(tab, ".expected.eggs") == [6] and days_with(tab, ".expected.birth") == [7]
+fn foreseen(tab: BrowserTab, mark: Str) -> List<Int> { days_with(tab, mark, among: ".foreseen") }
+
+test "the outlook's days have the marks of played days, and follow a change" {
+  tab = open_tank(:first_light, almost(:first_light))
+  expect tab.count(css(".day.foreseen")) == 28 and tab.count(css(".diary")) == 0
+  expect foreseen(tab, ".danced") == [1, 2, 3] and foreseen(tab, ".near-miss")[0] == 4
+  expect row(tab, 0, hungry_him)[0] == 4
+  expect foreseen(tab, ".born") == [7] and tab.texts(css(".day .born text")) == ["43"]
+  expect foreseen(tab, ".dropped") == [8, 17, 26]
+  nudge(tab, 3, "right")
+  expect foreseen(tab, ".born") == [7, 15, 23] and foreseen(tab, ".dropped").is_empty()
+  expect tab.texts(css(".day .born text")) == ["60", "120", "120"]
+  tab.click("Skip a week")
+  expect days_with(tab, ".born") == [7] and foreseen(tab, ".born") == [15, 23]
+  expect tab.texts(css("[aria-current=date] .date")) == ["8"]
 }
 
 // Five dances of 2, 2, 3, 3 and 5 minutes move her from hour 120 to 135, and him from 168 to 153.
@@ -28,7 +38,8 @@ test "a good week has six dances, and then a birth and new eggs on one morning" 
   tab.click("Skip a week")
   expect days_with(tab, ".danced") == [1, 2, 3, 4, 5, 6] and days_with(tab, ".passing") == [7]
   expect days_with(tab, ".ripe") == [6, 7]
-  expect days_with(tab, ".born") == [7] and tab.texts(css(".day .born text")) == ["60"]
+  expect days_with(tab, ".born") == [7]
+    and tab.texts(css(".day:not(.foreseen) .born text")) == ["60"]
   expect tab.texts(css(".diary li")) == [
     "Pip gives birth to 60 young, from 60 eggs.",
     "They dance for 5 minutes.",
@@ -46,7 +57,7 @@ test "a bare tank's week has a small birth and a lost clutch" {
   tab = open_tank(:first_light, Layout())
   tab.click("Skip a week")
   expect days_with(tab, ".apart") == [1, 2, 3, 4, 5, 6, 7] and days_with(tab, ".dropped") == [7]
-  expect tab.texts(css(".day .born text")) == ["30"]
+  expect tab.texts(css(".day:not(.foreseen) .born text")) == ["30"]
   expect tab.texts(css(".diary li"))[..2] == [
     "Pip gives birth to 30 young, from 60 eggs.",
     "Juno's eggs can't wait any longer, and she lets them go.",
@@ -78,7 +89,7 @@ test "every couple has its own rows, and each date shows its tide" {
   tab = open_tank(:spring_tides, solution(:spring_tides))
   tab.click("Skip a day")
   expect tab.texts(css(".names span")) == ["Pearl", "Finn", "Saffron", "Reed"]
-  expect tab.count(css(".day .danced")) == 2
+  expect tab.count(css(".day:not(.foreseen) .danced")) == 2
   expect tab.texts(css(".day:nth-child(5) .tide, .day:nth-child(10) .tide")) == ["›››", "‹"]
 }
 
@@ -94,8 +105,7 @@ test "each partner's bead shows its own progress, and the hearts grow with the d
 
 // The numbers of the days on which the couple at `position` has this mark.
 fn row(tab: BrowserTab, position: Int, mark: Str) -> List<Int> {
-  dates = tab.texts(css(".day:has(.column:nth-of-type({position + 1}) {mark}) .date"))
-  dates.map(text => text.replace("›", "").replace("‹", "").trim().to_int() else panic("{text}"))
+  days_with(tab, ".column:nth-of-type({position + 1}) {mark}", among: "")
 }
 
 fn days_when(season: Season, position: Int, holds: fn(Day) -> Bool) -> List<Int> {
@@ -150,7 +160,7 @@ test "each couple's row shows every meeting, near miss and birth of a season, an
 
 test "hunger and stranding are marked on each seahorse's own row, and are in the legend" {
   layout = almost(:spring_tides)
-  tab = open_tank(:spring_tides, layout, past: List.filled(21, layout))
+  tab = open_tank(:spring_tides, layout, past: List.filled(each(0, 12, 28), layout))
   expect row(tab, 0, hungry_him) == [12, 13, 14] and row(tab, 0, stranded_him) == [12, 13]
   expect row(tab, 0, hungry_her) == [14] and row(tab, 0, stranded_her).is_empty()
   expect row(tab, 1, ".hungry").is_empty() and row(tab, 1, ".stranded").is_empty()
@@ -172,13 +182,32 @@ test "the diary tells each couple's own story of the day that's picked" {
   expect tab.texts(css(".entries h4")) == ["Pearl & Finn", "Saffron & Reed"]
 }
 
-// Pearl's eggs take 120 more hours and Finn's brood 168. Saffron's take 192 and Reed's 144.
-test "each couple has its own expected days, and eggs that are ripe already have none" {
-  tab = open_tank(:spring_tides, Layout())
-  expect row(tab, 0, ".expected.eggs") == [5] and row(tab, 0, ".expected.birth") == [7]
-  expect row(tab, 1, ".expected.eggs") == [8] and row(tab, 1, ".expected.birth") == [6]
-  for _ in 0..6 { tab.click("Skip a day") }
-  expect row(tab, 0, ".expected.eggs").is_empty() and row(tab, 1, ".expected.birth").is_empty()
+// Every mark in the calendar, and the diary of every day.
+fn read_calendar(tab: BrowserTab) -> (List<List<Int>>, List<List<Text>>) {
+  couples = tab.count(css(".names div"))
+  rows = List.filled_by(couples, position => past_marks.map(mark => row(tab, position, mark)))
+  stories = List.filled_by(28, index => {
+    tab.click("Day {index + 1}")
+    tab.texts(css(".diary li"))
+  })
+
+  (rows.flat_map(marks => marks), stories)
+}
+
+test "a tank that's left alone goes just as the calendar and the diary foresaw" {
+  set_time_limit(120s)
+  tank = each(Tank.spring_tides, Tank.lagoon)
+  tab = open_tank(tank, almost(tank), past: eventful(tank)[..5])
+  foretold = read_calendar(tab)
+  for _ in 0..4 { tab.click("Skip a week") }
+  expect tab.count(css(".foreseen")) == 0 and read_calendar(tab) == foretold
+}
+
+test "only a day that has been played can be watched again or gone back to" {
+  tab = open_tank(:first_light, Layout(), past: [Layout()])
+  expect tab.is_visible("Watch again") and tab.is_visible("Go back to this morning")
+  tab.click(each("Day 2", "Day 28"))
+  expect tab.count(css(".diary button")) == 0 and tab.is_visible("Not played yet. Today is day 2.")
 }
 
 test "watching the picked day again shows that day, in that day's tide" {

@@ -12,12 +12,20 @@ svg { stroke-linecap: round; stroke-linejoin: round }
 .apart { stroke: #5f8199; stroke-width: 2 }
 .passing { fill: none; stroke: var(--leaf); stroke-width: 3 }
 .dropped { stroke: var(--rose); stroke-width: 2.5 }
-.hungry { fill: var(--panel); stroke: #ff8a70; stroke-width: 1.6 }
-.stranded { fill: #c3b5ff; stroke: var(--panel); stroke-width: 1.5; paint-order: stroke }
+.hungry { fill: #ff8a70 }
+.stranded { fill: #cfc4ff }
+.hungry, .stranded { fill-opacity: 1; stroke: var(--panel); stroke-width: 2; paint-order: stroke }
 .hatching { stroke: #4d7896; stroke-width: 3 }
 .tidal { fill: none; stroke: #8fdcff; stroke-width: 2 }
 .born path { fill: var(--foam) }
-.born text { fill: var(--deep); font-size: 10.5px; font-weight: 700; text-anchor: middle }
+
+.born text {
+  fill: var(--deep);
+  fill-opacity: 1;
+  font-size: 10.5px;
+  font-weight: 700;
+  text-anchor: middle;
+}
 
 .legend {
   display: flex;

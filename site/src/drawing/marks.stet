@@ -83,7 +83,7 @@ view Hardships(is_hungry: Bool, is_stranded: Bool) {
 }
 
 // An empty bowl.
-view Hungry(...path) {<path class="hungry" d="M -5 -2.5 H 5 A 5 5.5 0 0 1 -5 -2.5 Z" .../>}
+view Hungry(...path) {<path class="hungry" d="M -5.5 -3 H 5.5 A 5.5 6.5 0 0 1 -5.5 -3 Z" .../>}
 
 // A moon, for a night away from home.
 view Stranded(...path) {

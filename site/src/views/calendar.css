@@ -54,17 +54,16 @@ h4 { margin: 0; color: var(--mist); font: 600 0.85rem var(--font-sans) }
 .day[aria-pressed="true"], .day:hover { background-color: #17395480 }
 .day[aria-current="date"] .date { color: var(--gold); font-weight: 700 }
 
-/* The outlook's days are hatched and faded, and a line runs down the edge of today. */
+/* The outlook's days are hatched and faded, apart from their warnings, and a line marks today. */
 .day.foreseen {
   border-radius: 0;
   background-image: linear-gradient(135deg, #4d789640 0 8%, #0000 0 50%, #4d789640 0 58%, #0000 0);
   background-size: 10px 10px;
+  fill-opacity: 0.55;
 }
 
-.foreseen :global(.column) { opacity: 0.6 }
 .day[aria-current="date"] { box-shadow: inset 2px 0 var(--gold) }
 .foreseen[aria-pressed="true"] { border-radius: 8px; box-shadow: inset 0 0 0 2px var(--foam) }
-.foreseen[aria-pressed="true"] :global(.column) { opacity: 1 }
 
 .date {
   display: block;

@@ -1,6 +1,7 @@
 // Finds the first thing that goes wrong in a season.
 import ./couple { Day }
-import ./season { Season }
+import ./layout { Layout }
+import ./season { Season, season_days }
 
 // A day's number, and the position of a couple in their tank's list.
 pub data Trouble { day: Int, position: Size }
@@ -46,4 +47,20 @@ pub fn first_trouble(season: Season, from: Int) -> Trouble? {
   }
 
   none
+}
+
+// How many days can go by before the first trouble, or else the season's end, with this layout.
+pub fn days_before_trouble(season: Season, layout: Layout) -> Size {
+  require season.entries.size <= season_days
+
+  // None of those days has trouble, and the next one does, if there is one.
+  spec stop = season.entries.size + result
+  claim stop <= 28
+  claim if season.left_alone(layout) returns outlook {
+    (every i in season.entries.size..stop { outlook.entries[i].days.all(goes_well) })
+      and (stop == 28 or not outlook.entries[stop].days.all(goes_well))
+  }
+
+  trouble = first_trouble(season.left_alone(layout), season.today())
+  (trouble?.day else (season_days + 1)) - season.today()
 }

@@ -6,6 +6,7 @@ import widgets/toasts
 import ../rules/plan { Plan }
 import ../rules/season { Season }
 import ../rules/tanks { Tank }
+import ../rules/trouble { days_before_trouble }
 
 data Progress is Json { plan: Plan = Plan {}, most_young: Int = 0 }
 data Saved is Json { tank: Tank = :first_light, progress: Map<Tank, Progress> = Map() }
@@ -42,6 +43,7 @@ pub fn revise<E>(change: fn(edit Plan) fails E) -> ignorable Bool fails E {
 }
 
 pub fn pass_days(count: Size) -> ignorable Bool { revise(next => next.pass_days(count)) }
+pub fn skip_to_trouble() { pass_days(days_before_trouble(@season, @plan.layout)) }
 pub fn rewind(day: Int) { revise(next => next.rewind(day)) }
 pub fn start_again() { revise(next => next.start_again()) }
 

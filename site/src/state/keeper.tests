@@ -3,7 +3,7 @@ import random
 import test_tabs { BrowserTab, css, open_blank_tab, open_tab, wait }
 import ../helpers { open_tank, pieces }
 import ../rules/layout { Layout }
-import ../rules/samples { solution }
+import ../rules/samples { almost, solution }
 
 with test_tabs
 
@@ -93,6 +93,14 @@ test "a tab that slept through another's fortnight catches up, and doesn't erase
   tab.click("Skip a day")
   tab.reload()
   expect tab.is_visible("Day 16 of 28") and pieces(tab).size == 1
+}
+
+test "a tab that missed a save doesn't skip to a trouble that has gone" {
+  (tab, other) = (open_tank(:first_light, almost(:first_light)), open_tab("/", browser: "other"))
+  other.click("Skip a day")
+  miss_saves(tab, other)
+  tab.click("Skip to trouble")
+  expect tab.is_visible("Day 2 of 28") and pieces(tab).is_empty()
 }
 
 test "a tab that missed a change of tank has no dawn to show" {

@@ -2,6 +2,7 @@
 import icons { Icon }
 import ../rules/season { season_days }
 import ../state/keeper
+import ../state/outlook
 import ../state/playback
 
 pub view Controls() {
@@ -42,6 +43,12 @@ pub view Controls() {
     </button>
     <button disabled={@is_over} on.click={keeper.pass_days(1)}>"Skip a day"</button>
     <button disabled={@is_over} on.click={keeper.pass_days(7)}>"Skip a week"</button>
+    <button
+      disabled={@is_over or outlook.trouble?.day == outlook.today}
+      on.click={keeper.skip_to_trouble()}
+    >
+      "Skip to trouble"
+    </button>
     <button
       class="ghost icon"
       aria-label="Start the season again"

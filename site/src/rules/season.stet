@@ -78,6 +78,15 @@ pub fn Season.next_entry(self, layout: Layout) -> Entry {
 // The number of the day whose dawn is next.
 pub fn Season.today(self) -> Int { @entries.size + 1 }
 
+// The couples as they are just before the dawn of this day, which may be today.
+pub fn Season.couples_before(self, day: Int) -> List<Couple> {
+  require 1 <= day <= @entries.size + 1
+  claim result == couples_after(@entries[..day - 1], @tank)
+  claim if @entries.get(day - 1) is some(entry) { entry.follows(result, @tank, day) }
+
+  if day == 1 { @tank.couples() } else { @entries[day - 2].days.map(eve => eve.after) }
+}
+
 pub fn Season.is_over(self) -> Bool { @entries.size >= season_days }
 
 // The score is all the births in the calendar.

@@ -3,7 +3,6 @@ import ../rules/breeding { hours_a_day }
 import ../rules/couple { Couple }
 import ../rules/dance { Figure }
 import ../rules/seahorse { Seahorse }
-import ../state/keeper
 import ../state/outlook
 import ../state/playback
 import ../story
@@ -12,8 +11,9 @@ import ./lines { Lines }
 // The couple that's followed is shown in full. Any others get a line each, and can be chosen.
 pub view CoupleCards() {
   live shown = if playback.entry is none { outlook.forecast } else { playback.entry }
+  live couples = outlook.season.couples_before(@shown?.number else outlook.today)
 
-  for position, couple in keeper.season.couples key couple.her.name {
+  for position, couple in @couples key couple.her.name {
     is_followed = position == outlook.followed
     <section class="couple" class.followed={is_followed} aria-label={story.names(couple)}>
       <h3>

@@ -1,7 +1,7 @@
 import test_tabs { css, role, wait }
 import ../helpers { open_tank }
 import ../rules/layout { Layout }
-import ../rules/samples { arranged, solution }
+import ../rules/samples { almost, arranged, solution }
 
 with test_tabs
 
@@ -66,6 +66,17 @@ test "while a day is watched, the card tells that day" {
   expect tab.texts(css(".forecast h4")) == ["Forecast for day 1"]
   tab.click("Watch the dawn")
   expect tab.texts(css(".forecast h4")) == ["Day 1"]
+  expect tab.texts(css(".clock b")) == ["5 d 0 h", "7 d 0 h"]
+}
+
+test "a day that's watched again has the clocks and figures from before its dawn" {
+  tab = open_tank(:first_light, almost(:first_light))
+  for step in ["Skip to trouble", "Day 2", "Watch again"] { tab.click(step) }
+  expect tab.texts(css(".clock b")) == ["4 d 2 h", "5 d 22 h"]
+  expect tab.texts(css(".known")) == ["Brightening"]
+  tab.click("Stop watching")
+  expect tab.texts(css(".clock b")) == ["2 d 7 h", "3 d 17 h"]
+  expect tab.texts(css(".known")) == ["Brightening", "Bow"]
 }
 
 // In the bare lagoon, Rosa and Kelp can each reach a neighbor's coral, and those are 25 cm apart.

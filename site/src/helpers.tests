@@ -36,3 +36,11 @@ pub fn outlook_of(tab: BrowserTab) -> List<Text> { tab.texts(css(".prospect, .tr
 
 // Moves the piece with this id by a centimeter.
 pub fn nudge(tab: BrowserTab, id: Int, arrow: Str) { tab.press_in(css("#piece-{id}"), arrow) }
+
+// Where each seahorse is drawn. Its transform begins "translate(X Y)".
+pub fn places(tab: BrowserTab) -> List<Text> {
+  List.filled_by(tab.count(css(".creature")), i => {
+    transform = tab.attribute(css(".creature:nth-child({i + 1} of .creature)"), "transform") else ""
+    transform.cut(')').0.replace("translate(", "")
+  })
+}

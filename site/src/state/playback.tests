@@ -1,5 +1,5 @@
 import test_tabs { BrowserTab, becomes_true, css, wait }
-import ../helpers { open_tank, pieces, press_at }
+import ../helpers { open_tank, pieces, places, press_at }
 import ../rules/layout { Layout }
 import ../rules/samples { solution }
 
@@ -13,14 +13,6 @@ fn watching(layout: Layout = solution(:first_light)) -> BrowserTab {
 }
 
 fn caption(tab: BrowserTab) -> Text { tab.texts(css(".caption")).join("") }
-
-// Where each seahorse is drawn. Its transform begins "translate(X Y)".
-fn places(tab: BrowserTab) -> List<Text> {
-  [1, 2].map(n => {
-    transform = tab.attribute(css(".creature:nth-child({n} of .creature)"), "transform") else ""
-    transform.cut(')').0.replace("translate(", "")
-  })
-}
 
 // The first day's acts end at 0.7, 3.0, 5.8, 6.3, 7.8 and 9.5 seconds.
 test "a watched day takes them to the perch that was forecast, and home again" {

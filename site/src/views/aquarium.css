@@ -8,6 +8,7 @@ svg {
 
 @media (min-width: 760px) { svg { border-radius: 14px 14px 0 0 } }
 
+svg.preview:not(:focus-visible) { outline: 3px dashed var(--gold); outline-offset: -3px }
 svg:focus-visible { outline-offset: -2px }
 .dragging, .dragging .handle { cursor: grabbing }
 

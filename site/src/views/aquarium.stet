@@ -18,6 +18,7 @@ pub view Aquarium() {
   <svg
     id="tank"
     class.dragging={arranging.is_dragging}
+    class.preview={outlook.is_preview}
     viewBox="0 0 {tank_width} {tank_height}"
     role="group"
     aria-label="The tank. Press Enter to place a piece."

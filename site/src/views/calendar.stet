@@ -12,18 +12,19 @@ import ./lines { Lines }
 // This is in pixels, and matches calendar.css.
 const narrowest_day = 28
 
-pub view Calendar() {
-  var picked_day: Int? = none
-  live days_gone = keeper.season.entries.size
-  live shown_day = @picked_day else @days_gone
+// This is for a calendar that's too wide for the screen.
+pub fn scroll_to_day(number: Int) {
+  Window.scroll("sheet", max(number - 6, 0) * narrowest_day, 0)
+}
 
-  // Whenever the date or the tank changes, the diary turns to the latest day, and a calendar that's
-  // too wide for the screen scrolls to it.
+pub view Calendar() {
+  live days_gone = keeper.season.entries.size
+  live shown_day = outlook.picked_day else @days_gone
+
   task turn_page {
     restart on @days_gone, keeper.tank
 
-    @picked_day = none
-    Window.scroll("sheet", max(@days_gone - 6, 0) * narrowest_day, 0)
+    scroll_to_day(@days_gone)
   }
 
   <section class="calendar" aria-label="Calendar">
@@ -47,7 +48,7 @@ pub view Calendar() {
           aria-label="Day {entry.number}"
           aria-current={if entry.number == outlook.today { "date" } else { "false" }}
           aria-pressed={entry.number == @shown_day}
-          on.click={@picked_day = entry.number}
+          on.click={outlook.pick(entry.number)}
         >
           <Date number={entry.number}/>
           for i, day in entry.days key i { <marks.Column day={day}/> }
@@ -87,7 +88,7 @@ view Diary(entry: Entry) {
         <p class="unplayed">"Not played yet. Today is day {outlook.today}."</p>
       }
     </header>
-    <div class="entries">
+    <div class="entries" class.changing={entry.number >= outlook.today}>
       for i, day in entry.days key i {
         <div>
           if entry.days.size > 1 { <h4>{story.names(day.after)}</h4> }

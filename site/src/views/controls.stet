@@ -8,14 +8,18 @@ import ../state/playback
 pub view Controls() {
   live is_watching = playback.entry is not none
   live is_over = keeper.season.is_over()
-  live day = playback.entry?.number else (keeper.season.entries.size + 1)
+  live day = playback.entry?.number else outlook.forecast?.number else outlook.today
 
   <div class="controls">
     <div class="date">
       if @day > season_days {
         <h2>"The season is over"</h2>
       } else {
-        <h2>"Day {@day} " <small>"of {season_days}"</small></h2>
+        if outlook.is_preview {
+          <h2>"Preview of day {@day}"</h2>
+        } else {
+          <h2>"Day {@day} " <small>"of {season_days}"</small></h2>
+        }
         <p>{describe_tide(keeper.tank.tide(@day))}</p>
       }
     </div>

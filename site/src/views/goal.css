@@ -39,5 +39,5 @@
 .outlook { padding-top: 7px; border-top: 1px solid var(--line); font-size: 0.9rem }
 .prospect { color: var(--mist) }
 .prospect b { color: var(--foam) }
-.trouble { color: var(--rose) }
+.trouble { color: var(--rose); font: inherit; text-align: start; white-space: normal }
 .trouble.clear { color: var(--leaf) }

@@ -1,8 +1,10 @@
 // What this tank asks of the keeper, how many young have been born in it, and how it would end.
 import ../rules/tanks { briefing, goals }
+import ../rules/trouble { Trouble }
 import ../state/keeper
 import ../state/outlook
 import ../story
+import ./calendar { scroll_to_day }
 
 pub view Goal() {
   live young = keeper.season.young_born()
@@ -38,9 +40,18 @@ view Outlook() {
       </b>
     </p>
     if outlook.trouble is some(trouble) {
-      <p class="trouble">"First trouble: {story.whose_and_when(trouble, keeper.season)}"</p>
+      <button class="link trouble" on.click={look_at(trouble)}>
+        "First trouble: {story.whose_and_when(trouble, keeper.season)}"
+      </button>
     } else {
       <p class="trouble clear">"No trouble ahead"</p>
     }
   </div>
+}
+
+fn look_at(trouble: Trouble) {
+  outlook.pick(trouble.day)
+  outlook.follow(trouble.position)
+  scroll_to_day(trouble.day)
+  Window.scroll_into_view("tank")
 }

@@ -1,17 +1,25 @@
-.caption {
-  min-height: 2.9em;
+.banner {
+  display: flex;
+  align-items: start;
+  justify-content: center;
+  gap: 12px;
+  min-height: 2.9rem;
   padding: 8px 14px 0;
-  font: italic 1rem / 1.2 var(--font-heading);
-  text-align: center;
+  outline: none;
 }
 
+.caption { font: italic 1rem / 1.2 var(--font-heading); text-align: center }
+.preview { align-items: center }
+.preview .caption { color: var(--gold); text-wrap: balance }
+.preview button { flex: none; border: 1px solid var(--gold); pointer-events: auto }
+
 @media (min-width: 760px) {
+  .banner { position: absolute; inset: 50px 0 auto; min-height: 0; pointer-events: none }
+  .preview { padding-top: 4px }
+
   .caption {
-    position: absolute;
-    inset: 50px 0 auto;
     font-size: 1.3rem;
     text-shadow: 0 1px 3px rgb(6 24 38 / 0.9), 0 0 18px rgb(6 24 38 / 0.8);
-    pointer-events: none;
   }
 }
 

@@ -16,7 +16,7 @@ import ../story
 
 live actors: List<Actor> = match (playback.entry, playback.cue) {
   (some(entry), some(cue)) => cast.on_cue(entry, cue)
-  else => cast.at_rest(keeper.season.couples)
+  else => cast.at_rest(outlook.sleepers)
 }
 
 pub view Seahorses() {
@@ -56,8 +56,14 @@ fn dancers() -> Vector? {
   if is_dancing { cast.pose_at(entry, outlook.followed, false, :morning).at } else { none }
 }
 
+// This takes the focus when its button goes.
 pub view Caption() {
-  <p class="caption" role="status">{caption()}</p>
+  <div class="banner" class.preview={outlook.is_preview} tabindex="-1">
+    <p class="caption" role="status">{caption()}</p>
+    if outlook.is_preview {
+      <button class="small" on.click={outlook.back_to_today()}>"Back to today"</button>
+    }
+  </div>
 }
 
 fn caption() -> Text {
@@ -65,7 +71,12 @@ fn caption() -> Text {
     return timeline.caption(entry.days.get(outlook.followed) else return "", act)
   }
 
-  day = outlook.forecast?.days.get(outlook.followed) else return ""
+  forecast = outlook.forecast else return ""
+  if outlook.is_preview {
+    return "Looking ahead to day {forecast.number}. Today is day {outlook.today}."
+  }
+
+  day = forecast.days.get(outlook.followed) else return ""
   if keeper.season.entries.is_empty() {
     coaching(day)
   } else {

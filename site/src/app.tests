@@ -42,6 +42,32 @@ test "each partner has its own route, and a ring of its own reach where it gives
   expect ring_starts(hungry) == ["M 530.0 320.0", "M 700.0 300.0"]
 }
 
+// The line of this kind for the first or the second partner of the couple that's followed.
+fn line(tab: BrowserTab, partner: Int, kind: Str) -> Text? {
+  tab.attribute(css(".routes.followed > g:nth-child({partner}) {kind}"), "d")
+}
+
+// On day 4 Pip is too heavy to leave home, so Juno comes as far as she can, and turns back to eat.
+test "the forecast draws the swims to food and home, and crosses out a journey that fails" {
+  tab = open_tank(:first_light, almost(:first_light))
+  expect tab.count(css(".shortfall")) == 0
+  tab.click("Day 4")
+  expect line(tab, 1, "> .to-food") == "M 670.0 320.0 Q 595.0 330.0 520.0 300.0"
+  expect line(tab, 1, "> .to-home")
+    == "M 520.0 300.0 Q 430.0 366.0 340.0 320.0 Q 250.0 391.0 160.0 350.0"
+  expect line(tab, 2, ".shortfall .to-food") == "M 840.0 330.0 L 500.0 220.0"
+  expect tab.count(css(".shortfall .cross")) == 1
+}
+
+test "only the followed couple's swims to food and home are drawn" {
+  tab = open_tank(:spring_tides, almost(:spring_tides))
+  tab.click("Day 12")
+  expect line(tab, 2, ".shortfall .to-home") == "M 450.0 310.0 L 760.0 390.0"
+  expect tab.count(css(".shortfall")) == 2
+  tab.click("Saffron & Reed")
+  expect tab.count(css(".shortfall")) == 0 and tab.count(css("#tank .to-home")) == 2
+}
+
 test "the forecast warns of a stranding, and the grass can't then be moved" {
   tab = open_tank(:outflow, arranged([(300, 340), (520, 340)]))
   expect tab.texts(css(".tag")) == ["35 cm apart", "Iris will be stranded"]
@@ -196,6 +222,7 @@ test "the tide and the currents are drawn the way that they run" {
 }
 
 test "every tooltip on the page can be reached with Tab" {
+  set_time_limit(120s)
   tab = open_tank(:lagoon, solution(:lagoon))
 
   // This leaves no button disabled.

@@ -115,7 +115,7 @@ fn forage(from: Point, habitat: Habitat, reach: Reach) -> Route {
   claim is_search_for_food(result, habitat, reach)
 
   var route = Route(from)
-  feeder = habitat.feeders.min_by(place => place.squared_distance(from)) else return route
+  feeder = habitat.nearest_feeder(from) else return route
   for turn in 0..swims_at_noon {
     invariant route.swims() <= turn and route.heads_for(feeder, habitat, reach)
 

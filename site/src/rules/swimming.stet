@@ -8,6 +8,10 @@ pub type Reach = Int where 0 <= it <= 1000
 // The tank as the seahorses find it on one day.
 pub data Habitat { perches: List<Point>, feeders: List<Point> = [], water: Water = Water {} }
 
+pub fn Habitat.nearest_feeder(self, from: Point) -> Point? {
+  @feeders.min_by(place => place.squared_distance(from))
+}
+
 // The water carries a swimmer sideways by `drift`, and it has to cover the rest by itself.
 pub fn can_cover(from: Point, to: Point, drift: Flow, reach: Reach) -> Bool {
   // Nobody gains more than their reach, less the current that's against them.

@@ -1,4 +1,5 @@
 // How a couple stands, and what the next day holds for them.
+import ../drawing/routes
 import ../rules/breeding { hours_a_day }
 import ../rules/couple { Couple }
 import ../rules/dance { Figure }
@@ -39,6 +40,7 @@ pub view CoupleCards() {
             <Lines lines={[story.meeting(day)] + story.evening(day)}/>
           }
         </div>
+        if is_followed and playback.entry is none { <routes.Legend/> }
       }
     </section>
   }

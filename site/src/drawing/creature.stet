@@ -11,9 +11,20 @@ pub data Pose {
   // These two are in degrees, and are positive for leaning forward and looking down.
   lean: F64 = 0.0,
   nod: F64 = 0.0,
+  // This is in degrees to the right, whichever way it faces. Its tail stays where it is.
+  tilt: F64 = 0.0,
   // This goes from 0 to 1 as a dancer brightens.
   glow: F64 = 0.0,
 }
+
+// A place that's this far from the tail while the seahorse is upright, and tilts with it.
+pub fn Pose.beside(self, x: F64, y: F64) -> Vector {
+  (sine, cosine) = (@tilt.to_radians().sin(), @tilt.to_radians().cos())
+  @at.moved(x * cosine - y * sine, x * sine + y * cosine)
+}
+
+// The middle of its head, while it's at rest.
+pub fn Pose.head(self) -> Vector { @beside(-19.0 * size * @facing, -81.0 * size) }
 
 // `fullness` goes from 0 to 1 as her eggs ripen, or as his brood grows.
 pub view Creature(hue: Int, is_male: Bool, fullness: F64, pose: Pose) {
@@ -24,7 +35,7 @@ pub view Creature(hue: Int, is_male: Bool, fullness: F64, pose: Pose) {
     class="creature"
     style.--hue={hue}
     style.--glow={pose.glow.round_to(2)}
-    transform="translate({pose.at.svg()}) scale({@width.to_fixed(2)} {size}) rotate({pose.lean.to_fixed(1)} -20 -20)"
+    transform="translate({pose.at.svg()}) rotate({pose.tilt.to_fixed(1)}) scale({@width.to_fixed(2)} {size}) rotate({pose.lean.to_fixed(1)} -20 -20)"
   >
     <g class="bobbing">
       <circle class="halo" cx="-24" cy="-48" r="72" fill="url(#halo)"/>

@@ -10,11 +10,14 @@ import ./timeline { Cue, figures_of, passes_eggs }
 
 pub data Actor { key name: Text, hue: Int, is_male: Bool, fullness: F64, pose: Pose }
 
-// Couples who share a perch are spread this far apart, so that each can be seen.
-const elbow_room = 84.0
+// These are in degrees around a perch: what a head takes up, and the gap between two couples.
+const head_room = 28.0
+const elbow_room = 14.0
 
-// Where the couple at `position` is drawn on a perch, given the perches that each couple holds.
-pub fn berth(perch: Point, position: Size, held: [(Point, Point)]) -> Vector {
+// How one partner of the couple at `position` rests, given the perches that each couple holds.
+// Couples who share a perch all hold it by their tails, and fan out so that each can be seen.
+fn resting(position: Size, is_male: Bool, held: [(Point, Point)]) -> Pose {
+  perch = if is_male { held[position].1 } else { held[position].0 }
   var sharers = List<Size>()
   for other, (hers, his) in held {
     if hers == perch or his == perch { sharers.push(other) }
@@ -22,8 +25,20 @@ pub fn berth(perch: Point, position: Size, held: [(Point, Point)]) -> Vector {
 
   // Her body is left of her tail and his is right of his, so lone females go first and males last.
   sharers.sort_by(other => (held[other].1 == perch, held[other].0 != perch))
-  rank = sharers.find(position) else panic("the couple isn't on this perch")
-  Vector.of(perch).moved((F64(rank) - F64(sharers.size - 1) / 2.0) * elbow_room, 0.0)
+
+  // Each couple's tilt is from the first one's, and the whole fan is then centered.
+  var tilt = 0.0, edge = 0.0
+  for rank, other in sharers {
+    if rank > 0 {
+      edge += elbow_room + if held[other].0 == perch { head_room } else { 0.0 }
+    }
+
+    if other == position { tilt = edge }
+    if rank + 1 < sharers.size and held[other].1 == perch { edge += head_room }
+  }
+
+  // In every tank she lives to the left of him, so this has them look toward each other.
+  Pose { at: Vector.of(perch), facing: if is_male { -1.0 } else { 1.0 }, tilt: tilt - edge / 2.0 }
 }
 
 pub fn at_rest(couples: [Couple]) -> List<Actor> {
@@ -31,8 +46,7 @@ pub fn at_rest(couples: [Couple]) -> List<Actor> {
   var actors = List<Actor>()
   for position, couple in couples {
     for is_male in [false, true] {
-      perch = if is_male { couple.him.perch } else { couple.her.perch }
-      actors.push(actor(couple, is_male, resting(berth(perch, position, held), is_male)))
+      actors.push(actor(couple, is_male, resting(position, is_male, held)))
     }
   }
 
@@ -52,15 +66,15 @@ pub fn on_cue(entry: Entry, cue: Cue) -> List<Actor> {
   actors
 }
 
+// Whoever leans further forward is drawn first, so that its fin hides nobody's snout.
+pub fn back_to_front(actors: [Actor]) -> List<Actor> {
+  actors.sorted_by(one => one.pose.tilt.to_int_clamped() * if one.is_male { 1 } else { -1 })
+}
+
 fn actor(couple: Couple, is_male: Bool, pose: Pose) -> Actor {
   one = if is_male { couple.him } else { couple.her }
   fullness = if is_male { couple.cycle.gestation() } else { couple.cycle.ripeness() }
   Actor { name: one.name, hue: one.hue, is_male, fullness, pose }
-}
-
-// In every tank she lives to the left of him, so this has them look toward each other.
-fn resting(at: Vector, is_male: Bool) -> Pose {
-  Pose { at, facing: if is_male { -1.0 } else { 1.0 } }
 }
 
 // The four times of day at which everyone is on a perch.
@@ -77,8 +91,7 @@ fn perch_at(outing: Outing, halt: Halt) -> Point {
 
 pub fn pose_at(entry: Entry, position: Size, is_male: Bool, halt: Halt) -> Pose {
   held = entry.days.map(day => (perch_at(day.her, halt), perch_at(day.him, halt)))
-  (hers, his) = held[position]
-  resting(berth(if is_male { his } else { hers }, position, held), is_male)
+  resting(position, is_male, held)
 }
 
 fn move(entry: Entry, position: Size, is_male: Bool, cue: Cue) -> Pose {
@@ -90,16 +103,16 @@ fn move(entry: Entry, position: Size, is_male: Bool, cue: Cue) -> Pose {
   match cue.act {
     :waking if is_male and day.night.birth is not none => choreography.labor(night, progress)
     :waking => night
-    :seeking => choreography.swim(outing.dawn, night, morning.at, progress)
+    :seeking => choreography.swim(outing.dawn, night, morning, progress)
     :dancing(figure) if figures_of(day).has(figure) =>
       choreography.perform(figure, morning, progress)
     :longing | :dancing(:brightening) => choreography.droop(morning, progress)
     :passing if passes_eggs(day) => choreography.embrace(morning, progress)
     :dancing(_) | :passing => morning
-    :foraging => choreography.swim(outing.noon, morning, noon.at, progress)
+    :foraging => choreography.swim(outing.noon, morning, noon, progress)
     :feeding if outing.has_eaten => choreography.snap_at_food(noon, progress)
     :feeding => choreography.droop(noon, progress)
-    :homing => choreography.swim(outing.dusk, noon, evening.at, progress)
+    :homing => choreography.swim(outing.dusk, noon, evening, progress)
   }
 }
 

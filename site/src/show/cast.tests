@@ -9,7 +9,8 @@ fn is_same_place(a: [Actor], b: [Actor]) -> Bool {
   for i in 0..a.size {
     (one, other) = (a[i].pose, b[i].pose)
     distance = (one.at.x - other.at.x).hypot(one.at.y - other.at.y)
-    if distance > 0.01 or (one.facing - other.facing).abs() > 0.01 { return false }
+    turn = (one.facing - other.facing).abs() + (one.tilt - other.tilt).abs()
+    if distance > 0.01 or turn > 0.01 { return false }
   }
 
   true
@@ -41,15 +42,36 @@ test "a familiar couple's show has more figures" {
   expect counts == [1, 1, 2, 2, 3, 3, 3, 4, 4, 4, 4, 5, 5, 5, 5, 5, 6]
 }
 
-test "couples who share a perch are drawn side by side" {
+test "couples who share a perch lean away from each other, and one that's alone stands upright" {
   (shared, other) = (Point { x: 500, y: 300 }, Point { x: 100, y: 300 })
   held = [(shared, shared), (other, other), (other, shared)]
-  expect berth(shared, 0, held).x == 458.0 and berth(shared, 2, held).x == 542.0
-  expect berth(shared, 0, held[..2]).x == 500.0
+  expect resting(0, true, held).tilt == -21.0 and resting(2, true, held).tilt == 21.0
+  expect resting(0, true, held[..2]).tilt == 0.0
 
   // Here the first couple's male and the second's female would otherwise be back to back.
   strangers = [(other, shared), (shared, other)]
-  expect berth(shared, 0, strangers).x == 542.0 and berth(shared, 1, strangers).x == 458.0
+  expect resting(0, true, strangers).tilt == 7.0 and resting(1, false, strangers).tilt == -7.0
+}
+
+// After two days in the bare lagoon, Rosa is on Opal's coral, and Kelp on Ember's.
+test "one who looks at another's back is drawn in front of it" {
+  actors = back_to_front(at_rest(Season(:lagoon, [Layout(), Layout()]).couples))
+  expect actors.map(one => one.name) == ["Ember", "Rosa", "Marina", "Sol", "Opal", "Kelp"]
+}
+
+// A head is about 42 long.
+test "however six seahorses share two perches, each holds its own, and no two heads touch" {
+  for choice in 0..64 {
+    perches = List.filled_by(6, i => Point { x: 250 + 500 * ((choice >> i) & 1), y: 300 })
+    held = perches.chunks(2).map(pair => (pair[0], pair[1]))
+    poses = List.filled_by(6, i => resting(i / 2, i % 2 == 1, held))
+    for i, pose in poses {
+      expect pose.at == Vector.of(perches[i])
+      for other in poses[..i] {
+        expect (pose.head().x - other.head().x).hypot(pose.head().y - other.head().y) > 42.0
+      }
+    }
+  }
 }
 
 test "each partner is drawn as full as its own clock says" {

@@ -22,21 +22,21 @@ pub fn perform(figure: Figure, rest: Pose, progress: F64) -> Pose {
   match figure {
     :brightening => {
       quiver = 3.0 * lift * (6.0 * tau * progress).sin()
-      Pose { ..rest, at: rest.at.moved(0.0, -10.0 * lift), lean: quiver }
+      Pose { ..rest, at: rest.beside(0.0, -10.0 * lift), lean: quiver }
     }
     :bow => {
       dip = swell(2.0 * progress - if side > 0.0 { 0.0 } else { 1.0 })
       Pose { ..rest, nod: 42.0 * dip, lean: 9.0 * dip - 7.0 * lift * (1.0 - dip) }
     }
     :promenade => promenade(rest, progress)
-    :carousel => Pose { ..rest, at: rest.at.moved(-12.0 * lift * wheeling, 0.0), facing: wheeling }
+    :carousel => Pose { ..rest, at: rest.beside(-12.0 * lift * wheeling, 0.0), facing: wheeling }
     :pointing => {
       point = swell((2.0 * progress).floor_mod(1.0))
-      Pose { ..rest, at: rest.at.moved(0.0, -12.0 * point), nod: -58.0 * point, lean: -8.0 * point }
+      Pose { ..rest, at: rest.beside(0.0, -12.0 * point), nod: -58.0 * point, lean: -8.0 * point }
     }
     :rise => {
       height = (rest.at.y - 200.0).clamp(35.0, 85.0)
-      Pose { ..rest, at: rest.at.moved(0.0, -height * lift), facing: wheeling, nod: -28.0 * lift }
+      Pose { ..rest, at: rest.beside(0.0, -height * lift), facing: wheeling, nod: -28.0 * lift }
     }
   }
 }
@@ -47,7 +47,7 @@ fn promenade(rest: Pose, progress: F64) -> Pose {
   abreast = hold(progress)
   Pose {
     ..rest,
-    at: rest.at.moved(75.0 * angle.sin() - 13.0 * rest.facing * abreast, -24.0 * swell(progress)),
+    at: rest.beside(75.0 * angle.sin() - 13.0 * rest.facing * abreast, -24.0 * swell(progress)),
     facing: mix(rest.facing, heading, abreast),
     lean: 8.0 * abreast,
   }
@@ -56,7 +56,7 @@ fn promenade(rest: Pose, progress: F64) -> Pose {
 // They rise and arch their backs, which brings her belly to his pouch.
 pub fn embrace(rest: Pose, progress: F64) -> Pose {
   close = hold(progress)
-  at = rest.at.moved(13.0 * rest.facing * close, -36.0 * swell(progress))
+  at = rest.beside(13.0 * rest.facing * close, -36.0 * swell(progress))
   Pose { ..rest, at, lean: -20.0 * close, nod: -12.0 * close }
 }
 
@@ -72,14 +72,12 @@ pub fn snap_at_food(rest: Pose, progress: F64) -> Pose {
   Pose { ..rest, nod: -30.0 * snap, lean: -5.0 * snap }
 }
 
-// Follows a route from perch to perch, beginning in `rest` and ending at `berth`.
-pub fn swim(route: Route, rest: Pose, berth: Vector, progress: F64) -> Pose {
-  if route.swims() == 0 {
-    return Pose { ..rest, at: rest.at.toward(berth, ease(progress)) }
-  }
+// Follows a route from perch to perch, beginning in `rest` and ending in `berth`.
+pub fn swim(route: Route, rest: Pose, berth: Pose, progress: F64) -> Pose {
+  tilt = mix(rest.tilt, berth.tilt, ease(progress))
+  if route.swims() == 0 { return Pose { ..rest, tilt } }
 
-  between = route.stops[1..route.swims()].map(stop => Vector.of(stop))
-  stops = [rest.at] + between + [berth]
+  stops = route.stops.map(stop => Vector.of(stop))
   along = progress * F64(route.swims())
   index = along.floor().to_int_clamped(0, route.swims() - 1)
   share = ease(along - F64(index))
@@ -94,5 +92,6 @@ pub fn swim(route: Route, rest: Pose, berth: Vector, progress: F64) -> Pose {
     facing: mix(rest.facing, heading, under_way),
     lean: 16.0 * swell(share),
     nod: -10.0 * swell(share),
+    tilt,
   }
 }

@@ -20,13 +20,13 @@ pub fn on_cue(entry: Entry, cue: Cue) -> List<Speck> {
     match cue.act {
       :waking => {
         young = day.night.birth?.young else 0
-        specks += newborns(pose_at(entry, position, true, :night).at, young, cue.progress)
+        specks += newborns(pose_at(entry, position, true, :night), young, cue.progress)
         if day.night.were_eggs_dropped {
-          specks += sinking_eggs(pose_at(entry, position, false, :night).at, cue.progress)
+          specks += sinking_eggs(pose_at(entry, position, false, :night), cue.progress)
         }
       }
       :dancing(figure) if figures_of(day).has(figure) => {
-        specks += sparkles(morning.at, 6 + 3 * Int(figure), cue.progress)
+        specks += sparkles(morning, 6 + 3 * Int(figure), cue.progress)
       }
       :passing if passes_eggs(day) => specks += passing_eggs(morning, cue.progress)
       else => {}
@@ -45,30 +45,30 @@ fn volley(sort: Sort, count: Size, progress: F64, place: fn(Int, F64) -> Vector)
   })
 }
 
-fn newborns(perch: Vector, young: Int, progress: F64) -> List<Speck> {
+fn newborns(rest: Pose, young: Int, progress: F64) -> List<Speck> {
   volley(:newborn, young.ceil_div(young_per_newborn), progress, (number, flight) => {
     across = -(30.0 + 190.0 * scatter(number)) * flight.sqrt()
-    perch.moved(12.0 + across, -36.0 - (40.0 + 170.0 * scatter(number + 60)) * flight)
+    rest.beside(12.0 + across, -36.0 - (40.0 + 170.0 * scatter(number + 60)) * flight)
   })
 }
 
-fn sinking_eggs(perch: Vector, progress: F64) -> List<Speck> {
+fn sinking_eggs(rest: Pose, progress: F64) -> List<Speck> {
   volley(:egg, 16, progress, (number, flight) => {
-    perch.moved(-16.0 + 60.0 * scatter(number) * flight, -38.0 + 110.0 * flight * flight)
+    rest.beside(-16.0 + 60.0 * scatter(number) * flight, -38.0 + 110.0 * flight * flight)
   })
 }
 
 fn passing_eggs(rest: Pose, progress: F64) -> List<Speck> {
-  height = embrace(rest, progress).at.y
+  raised = embrace(rest, progress)
   volley(:egg, 16, progress, (number, flight) => {
     arc = 8.0 * scatter(number) * swell(flight)
-    Vector { x: rest.at.x - 16.0 + 28.0 * ease(flight), y: height - 50.0 + 16.0 * flight - arc }
+    raised.beside(-29.0 + 28.0 * ease(flight), -50.0 + 16.0 * flight - arc)
   })
 }
 
-fn sparkles(perch: Vector, count: Size, progress: F64) -> List<Speck> {
+fn sparkles(rest: Pose, count: Size, progress: F64) -> List<Speck> {
   volley(:sparkle, count, progress, (number, flight) => {
     (angle, distance) = (tau * scatter(number + count), 55.0 + 45.0 * flight)
-    perch.moved(distance * angle.cos(), -55.0 + distance * angle.sin() - 30.0 * flight)
+    rest.beside(distance * angle.cos(), -55.0 + distance * angle.sin() - 30.0 * flight)
   })
 }

@@ -21,7 +21,7 @@ live actors: List<Actor> = match (playback.entry, playback.cue) {
 
 pub view Seahorses() {
   <small_fry.Nursery young={keeper.season.young_born()}/>
-  for actor in @actors {
+  for actor in cast.back_to_front(@actors) {
     <Creature hue={actor.hue} is_male={actor.is_male} fullness={actor.fullness} pose={actor.pose}/>
   }
   if playback.entry is some(entry) and playback.cue is some(cue) {

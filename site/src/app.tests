@@ -1,6 +1,7 @@
+import page { Rect }
 import test_tabs { BrowserTab, css, open_tab }
 import ./helpers { open_tank, pieces, point, press_at }
-import ./rules/samples { almost, arranged, solution }
+import ./rules/samples { almost, arranged, eventful, solution }
 
 with test_tabs
 
@@ -200,6 +201,28 @@ test "the page fits any window, and selecting a piece never shifts the tank" {
   expect tab.is_visible("Turn around") and tab.bounding_box(css("#tank")) == before
   tab.click("Skip a week")
   expect not tab.overflows_horizontally(css("html"))
+}
+
+fn boxes(tab: BrowserTab, class: Str, part: Str) -> List<Rect> {
+  List.filled_by(tab.count(css(class)), i => {
+    box = tab.bounding_box(css("{class}:nth-child({i + 1} of {class}) {part}"))
+    Rect { x: box.x, y: box.y, width: box.width, height: box.height }
+  })
+}
+
+// On day 17, three of them wake on Opal's coral.
+test "in the Lagoon, no tag covers a head, on a desktop or a phone" {
+  set_time_limit(120s)
+  tab = open_tank(:lagoon, solution(:lagoon), past: eventful(:lagoon)[..each(0, 12, 16)])
+  for (width, scale) in [(1400, "scale(1)"), (390, "scale(1.9)")] {
+    tab.resize(width, 900)
+    for couple in ["Marina & Ember", "Opal & Sol", "Rosa & Kelp"] {
+      tab.click(couple)
+      expect tab.count(css(".tag[transform$='{scale}']")) > 0
+      heads = boxes(tab, ".creature", ".head")
+      for tag in boxes(tab, ".tag", "rect") { expect not heads.any(head => head.overlaps(tag)) }
+    }
+  }
 }
 
 test "a phone's calendar scrolls to the latest day" {

@@ -70,7 +70,7 @@ view Roe(ripeness: F64) {
 }
 
 view Head(nod: F64) {
-  <g transform="rotate({nod.to_fixed(1)} -29 -78)">
+  <g class="head" transform="rotate({nod.to_fixed(1)} -29 -78)">
     <path class="skin" d="M -33 -84 l -4 -8 l 5 2.5 l 0.5 -6.5 l 3.5 5.5 l 4 -4.5 l 0.5 9 Z"/>
     <path
       class="skin"

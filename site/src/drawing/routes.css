@@ -34,14 +34,10 @@
 
 .gap { stroke: #fff; stroke-opacity: 0.4; stroke-dasharray: 3 6 }
 
-.tag rect { fill: rgb(6 24 38 / 0.85) }
-.tag text { fill: var(--foam); font-size: 14px; font-weight: 600; text-anchor: middle }
-.tag.good rect { fill: var(--gold) }
-.tag.good text { fill: var(--deep) }
+.meeting { fill: none; stroke: var(--gold); stroke-width: 2.5 }
 
-/* The tank is drawn small on a phone, so its words have to be larger. */
+/* The tank is drawn small on a phone, so its lines have to be thicker. */
 @media (max-width: 600px) {
-  .tag > * { scale: 1.9 }
   .route { stroke-width: 6; stroke-dasharray: 0 14 }
   .reach { stroke-width: 3 }
   .to-food, .to-home { stroke-width: 4 }

@@ -1,13 +1,13 @@
 // Draws a couple's forecast over the tank: their routes, how the dawn ends, and who gets stuck.
 import math { tau }
 import ../rules/couple { Day }
-import ../rules/point { Across, Down, Point, tank_height, tank_width }
+import ../rules/point { Across, Down, Point }
 import ../rules/seahorse { Outing, Seahorse }
 import ../rules/swimming { Habitat, Reach, Route }
 import ../rules/water { max_flow }
 import ./vector { Vector, polygon }
 
-// Only the couple that's followed gets words and outlines, since three sets would be a tangle.
+// Only the couple that's followed gets its whole day and its outlines, since three sets would be a tangle.
 pub view Forecast(day: Day, habitat: Habitat, is_followed: Bool) {
   live hers = Vector.of(day.her.dawn.end())
   live his = Vector.of(day.him.dawn.end())
@@ -25,13 +25,8 @@ pub view Forecast(day: Day, habitat: Habitat, is_followed: Bool) {
     if is_followed {
       if day.dance is none {
         <path class="gap" d="M {@hers.svg()} L {@his.svg()}"/>
-        <Tag at={@hers.toward(@his, 0.5)} text="{day.gap_in_centimeters()} cm apart"/>
       } else {
-        <Tag at={@hers.moved(0.0, -52.0)} text="They'll dance here" is_good/>
-      }
-      for one in [day.after.her, day.after.him].filter(one => not one.is_home()) key one.name {
-        below = if one.name == day.after.her.name { 36.0 } else { 76.0 }
-        <Tag at={Vector.of(one.perch).moved(0.0, below)} text="{one.name} will be stranded"/>
+        <circle class="meeting" cx={@hers.x} cy={@hers.y} r="12"/>
       }
     }
   </g>
@@ -79,19 +74,6 @@ view Key(label: Str, children: view()) {
     <svg viewBox="0 0 42 16" aria-hidden="true">children()</svg>
     {label}
   </li>
-}
-
-view Tag(at: Vector, text: Str, is_good: Bool = false) {
-  live width = 24.0 + 7.4 * F64(text.size)
-
-  // The margin leaves room for a phone, which draws a tag at nearly twice the size.
-  live x = at.x.clamp(0.95 * @width, F64(tank_width) - 0.95 * @width)
-  live y = min(at.y, F64(tank_height) - 24.0)
-
-  <g class="tag" class.good={is_good} transform="translate({@x} {@y})">
-    <rect x={-@width / 2.0} y="-13" width={@width} height="26" rx="13"/>
-    <text y="5">{text}</text>
-  </g>
 }
 
 // The perch where a seahorse gives up, short of its partner, its food or its home.

@@ -2,9 +2,11 @@
 import ../drawing/pieces
 import ../drawing/routes { Forecast }
 import ../drawing/scenery
+import ../drawing/tags { Tags }
 import ../rules/layout { Layout, Piece }
 import ../rules/point { Point, tank_height, tank_width }
 import ../rules/tanks { outflows }
+import ../show/cast
 import ../state/arranging
 import ../state/keeper
 import ../state/outlook
@@ -14,6 +16,7 @@ import ./performance
 pub view Aquarium() {
   live light = performance.light(playback.act)
   live tide = playback.entry?.habitat.water.tide else outlook.forecast?.habitat.water.tide else 0
+  live heads = cast.at_rest(outlook.sleepers).map(one => one.pose.head())
 
   <svg
     id="tank"
@@ -43,6 +46,7 @@ pub view Aquarium() {
         for i, day in entry.days key i {
           <Forecast day={day} habitat={entry.habitat} is_followed={i == outlook.followed}/>
         }
+        <Tags day={entry.days[outlook.followed]} heads={@heads}/>
       }
     }
   </svg>

@@ -1,6 +1,8 @@
-.controls { display: flex; flex-wrap: wrap; align-items: center; gap: 8px; padding: 8px 14px }
+.controls, .buttons { display: flex; flex-wrap: wrap; align-items: center; gap: 8px }
+.controls { justify-content: end; padding: 8px 14px }
 
-.date { margin-right: auto; line-height: 1.2 }
+/* It has room for any date and tide, so that the buttons stay on their row as the days go by. */
+.date { min-width: 10.5em; margin-right: auto; line-height: 1.2 }
 .date h2 { font-size: 1.3rem; line-height: 1.1 }
 .date small, .date p { color: var(--mist); font-size: 0.85rem }
 
@@ -13,7 +15,7 @@ button:not(.primary, .ghost) { border: 1px solid #35566f }
 .watch { min-width: 11em }
 
 @media (max-width: 600px) {
-  .watch { flex-basis: 100% }
+  .buttons, .watch { flex-basis: 100% }
   button:not(.icon) { flex-grow: 1 }
   .options { margin: 0 }
 }

@@ -37,31 +37,33 @@ pub view Controls() {
         "Fast"
       </label>
     </div>
-    <button
-      class="primary watch"
-      disabled={@is_over and not @is_watching}
-      on.click={playback.toggle()}
-    >
-      <Icon name={if @is_watching { icons.square } else { icons.play }}/>
-      if @is_watching { "Stop watching" } else { "Watch the dawn" }
-    </button>
-    <button disabled={@is_over} on.click={keeper.pass_days(1)}>"Skip a day"</button>
-    <button disabled={@is_over} on.click={keeper.pass_days(7)}>"Skip a week"</button>
-    <button
-      disabled={@is_over or outlook.trouble?.day == outlook.today}
-      on.click={keeper.skip_to_trouble()}
-    >
-      "Skip to trouble"
-    </button>
-    <button
-      class="ghost icon"
-      aria-label="Start the season again"
-      data-tip="Start the season again"
-      disabled={keeper.season.entries.is_empty()}
-      on.click={keeper.start_again()}
-    >
-      <Icon name={icons.rotate_ccw}/>
-    </button>
+    <div class="buttons">
+      <button
+        class="primary watch"
+        disabled={@is_over and not @is_watching}
+        on.click={playback.toggle()}
+      >
+        <Icon name={if @is_watching { icons.square } else { icons.play }}/>
+        if @is_watching { "Stop watching" } else { "Watch the dawn" }
+      </button>
+      <button disabled={@is_over} on.click={keeper.pass_days(1)}>"Skip a day"</button>
+      <button disabled={@is_over} on.click={keeper.pass_days(7)}>"Skip a week"</button>
+      <button
+        disabled={@is_over or outlook.trouble?.day == outlook.today}
+        on.click={keeper.skip_to_trouble()}
+      >
+        "Skip to trouble"
+      </button>
+      <button
+        class="ghost icon"
+        aria-label="Start the season again"
+        data-tip="Start the season again"
+        disabled={keeper.season.entries.is_empty()}
+        on.click={keeper.start_again()}
+      >
+        <Icon name={icons.rotate_ccw}/>
+      </button>
+    </div>
   </div>
 }
 

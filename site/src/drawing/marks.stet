@@ -1,6 +1,7 @@
 // The calendar's marks. A couple's day is a column: her eggs, then their meeting, then his pouch.
-import ../rules/couple { Day }
+import ../rules/couple { Day, Meeting }
 import ../rules/dance
+import ../rules/seahorse { Outing, Seahorse }
 
 const her_row = -25
 const his_row = 25
@@ -10,36 +11,67 @@ const heart_path = "M 0 6 C -10 -1 -5 -9 0 -3.5 C 5 -9 10 -1 0 6 Z"
 const star_path = "M 0 -14 L 4 -9.7 L 9.9 -9.9 L 9.7 -4 L 14 0 L 9.7 4 L 9.9 9.9 L 4 9.7 L 0 14"
   + " L -4 9.7 L -9.9 9.9 L -9.7 4 L -14 0 L -9.7 -4 L -9.9 -9.9 L -4 -9.7 Z"
 
-pub view Column(day: Day) {
-  live cycle = day.after.cycle
-  live were_eggs_passed = day.dance?.exchange is some(:eggs_passed(_))
+data Row { hue: Int, fullness: F64, is_hungry: Bool, is_stranded: Bool }
 
+// Just what a column shows. Most moves of a drag change a day's routes and none of this.
+pub type Summary {
+  meeting: Meeting,
+  figures: Int,
+  were_eggs_passed: Bool,
+  were_eggs_dropped: Bool,
+  is_ripe: Bool,
+  young_born: Int?,
+  is_pouch_empty: Bool,
+  her: Row,
+  him: Row,
+}
+
+pub fn summarize(day: Day) -> Summary {
+  cycle = day.after.cycle
+  Summary {
+    meeting: day.meeting(),
+    figures: dance.figures(day.dance?.familiarity else 0).size,
+    were_eggs_passed: day.dance?.exchange is some(:eggs_passed(_)),
+    were_eggs_dropped: day.night.were_eggs_dropped,
+    is_ripe: cycle.is_ripe(),
+    young_born: day.night.birth?.young,
+    is_pouch_empty: cycle.pouch is none,
+    her: row_of(day.after.her, day.her, cycle.ripeness()),
+    him: row_of(day.after.him, day.him, cycle.gestation()),
+  }
+}
+
+fn row_of(one: Seahorse, outing: Outing, fullness: F64) -> Row {
+  Row { hue: one.hue, fullness, is_hungry: not outing.has_eaten, is_stranded: not one.is_home() }
+}
+
+pub view Column(day: Summary) {
   <svg class="column" viewBox="-15 -40 30 80" aria-hidden="true">
     <path class="thread" d="M -15 {her_row} h 30 M -15 {his_row} h 30"/>
-    match day.meeting() {
-      :danced => if @were_eggs_passed { <Passing/> } else { <Danced day={day}/> }
+    match day.meeting {
+      :danced => if day.were_eggs_passed { <Passing/> } else { <Danced figures={day.figures}/> }
       :near_miss => <NearMiss/>
       :apart => <Apart/>
     }
-    <g transform="translate(0 {her_row})" style.--hue={day.after.her.hue}>
-      if day.night.were_eggs_dropped {
+    <g transform="translate(0 {her_row})" style.--hue={day.her.hue}>
+      if day.were_eggs_dropped {
         <Dropped/>
-      } else if @were_eggs_passed or @cycle.is_ripe() {
+      } else if day.were_eggs_passed or day.is_ripe {
         <circle class="bead ripe" r="9"/>
       } else {
-        <Bead fullness={@cycle.ripeness()}/>
+        <Bead fullness={day.her.fullness}/>
       }
-      <Hardships is_hungry={not day.her.has_eaten} is_stranded={not day.after.her.is_home()}/>
+      <Hardships row={day.her}/>
     </g>
-    <g transform="translate(0 {his_row})" style.--hue={day.after.him.hue}>
-      if day.night.birth is some(birth) {
-        <Born text="{birth.young}"/>
-      } else if @cycle.pouch is none {
+    <g transform="translate(0 {his_row})" style.--hue={day.him.hue}>
+      if day.young_born is some(young) {
+        <Born text="{young}"/>
+      } else if day.is_pouch_empty {
         <circle class="vacant" r="4"/>
       } else {
-        <Bead fullness={@cycle.gestation()}/>
+        <Bead fullness={day.him.fullness}/>
       }
-      <Hardships is_hungry={not day.him.has_eaten} is_stranded={not day.after.him.is_home()}/>
+      <Hardships row={day.him}/>
     </g>
   </svg>
 }
@@ -49,13 +81,11 @@ view Bead(fullness: F64) {
 }
 
 // The heart grows with the dance.
-view Danced(day: Day) {
-  live figures = dance.figures(day.dance?.familiarity else 0).size
-
+view Danced(figures: Int) {
   <path class="link" d="M 0 {her_row} V {his_row}"/>
   <path
     class="danced"
-    transform="scale({(0.75 + 0.13 * F64(@figures)).round_to(2)})"
+    transform="scale({(0.75 + 0.13 * F64(figures)).round_to(2)})"
     d={heart_path}
   />
 }
@@ -77,9 +107,9 @@ view Dropped() {
 }
 
 // These sit on the shoulders of a seahorse's own mark, so that all three can be seen at once.
-view Hardships(is_hungry: Bool, is_stranded: Bool) {
-  if is_hungry { <Hungry transform="translate(-8 -11)"/> }
-  if is_stranded { <Stranded transform="translate(8 -11)"/> }
+view Hardships(row: Row) {
+  if row.is_hungry { <Hungry transform="translate(-8 -11)"/> }
+  if row.is_stranded { <Stranded transform="translate(8 -11)"/> }
 }
 
 // An empty bowl.

@@ -7,7 +7,8 @@ import ../rules/swimming { Habitat, Reach, Route }
 import ../rules/water { max_flow }
 import ./vector { Vector, polygon }
 
-// Only the couple that's followed gets its whole day and its outlines, since three sets would be a tangle.
+// Only the couple that's followed gets its whole day and its outlines, since three sets would be a
+// tangle.
 pub view Forecast(day: Day, habitat: Habitat, is_followed: Bool) {
   live hers = Vector.of(day.her.dawn.end())
   live his = Vector.of(day.him.dawn.end())
@@ -16,7 +17,9 @@ pub view Forecast(day: Day, habitat: Habitat, is_followed: Bool) {
     for (one, outing) in [(day.after.her, day.her), (day.after.him, day.him)] key one.name {
       <g style.--hue={one.hue}>
         <path class="route" d={arches(outing.dawn, 44.0)}/>
-        if is_followed { <Errands one={one} outing={outing} habitat={habitat} is_male={one == day.after.him}/> }
+        if is_followed {
+          <Errands one={one} outing={outing} habitat={habitat} is_male={one == day.after.him}/>
+        }
         if is_followed and stuck_at(day, one, outing, habitat) is some(perch) {
           <path class="reach" d={polygon(reach_outline(habitat, perch, outing.reach))}/>
         }
@@ -42,7 +45,9 @@ view Errands(one: Seahorse, outing: Outing, habitat: Habitat, is_male: Bool) {
   if not outing.has_eaten and habitat.nearest_feeder(outing.noon.start()) is some(feeder) {
     <Shortfall class="to-food" from={outing.noon.end()} goal={feeder}/>
   }
-  if not one.is_home() { <Shortfall class="to-home" from={one.perch} goal={one.home}/> }
+  if not one.is_home() {
+    <Shortfall class="to-home" from={one.perch} goal={one.home}/>
+  }
 }
 
 // The part of a journey that's never swum, which ends in a cross.

@@ -41,22 +41,29 @@ pub view Calendar() {
           </div>
         }
       </div>
-      for entry in outlook.season.entries {
-        <button
-          class="plain day"
-          class.foreseen={entry.number >= outlook.today}
-          aria-label="Day {entry.number}"
-          aria-current={if entry.number == outlook.today { "date" } else { "false" }}
-          aria-pressed={entry.number == @shown_day}
-          on.click={outlook.pick(entry.number)}
-        >
-          <Date number={entry.number}/>
-          for i, day in entry.days key i { <marks.Column day={day}/> }
-        </button>
-      }
+      <Days shown_day={@shown_day}/>
     </div>
     if outlook.season.entries.get(@shown_day - 1) is some(entry) { <Diary entry={entry}/> }
   </section>
+}
+
+view Days(shown_day: Int) {
+  live summaries = outlook.season.entries.map(entry => entry.days.map(marks.summarize))
+
+  for index, columns in @summaries key index {
+    number = index + 1
+    <button
+      class="plain day"
+      class.foreseen={number >= outlook.today}
+      aria-label="Day {number}"
+      aria-current={if number == outlook.today { "date" } else { "false" }}
+      aria-pressed={number == shown_day}
+      on.click={outlook.pick(number)}
+    >
+      <Date number={number}/>
+      for i, day in columns key i { <marks.Column day={day}/> }
+    </button>
+  }
 }
 
 // A day's number, with up to three arrowheads for its tide.

@@ -127,7 +127,7 @@ view Born(text: Str) {
   </g>
 }
 
-pub view Legend(has_tide: Bool) {
+pub view Legend(has_outlook: Bool, has_tide: Bool) {
   <ul class="legend">
     <Key label="Dance"><path class="danced" transform="scale(1.3)" d={heart_path}/></Key>
     <Key label="Near miss"><NearMiss/></Key>
@@ -137,9 +137,11 @@ pub view Legend(has_tide: Bool) {
     <Key label="Birth"><Born text=""/></Key>
     <Key label="Hungry"><Hungry transform="scale(2)"/></Key>
     <Key label="Stranded"><Stranded transform="scale(2)"/></Key>
-    <Key label="Outlook">
-      <path class="hatching" d="M -12 0 L 0 -12 M -12 12 L 12 -12 M 0 12 L 12 0"/>
-    </Key>
+    if has_outlook {
+      <Key label="Outlook">
+        <path class="hatching" d="M -12 0 L 0 -12 M -12 12 L 12 -12 M 0 12 L 12 0"/>
+      </Key>
+    }
     if has_tide {
       <Key label="Tide"><path class="tidal" d="M -7 -5 l 5 5 l -5 5 M 2 -5 l 5 5 l -5 5"/></Key>
     }

@@ -20,7 +20,9 @@ pub live trouble: Trouble? = first_trouble(@season, @today)
 // The tank shows this day while nothing is being watched. It's today, or a later one that's picked.
 live shown_day = max(@picked_day else 0, @today)
 pub live is_preview = @shown_day > @today
-pub live sleepers = @season.couples_before(@shown_day)
+
+// The couples as they wake on that day.
+pub live couples = @season.couples_before(@shown_day)
 
 // This is none once the season is over.
 pub live forecast: Entry? = @season.entries.get(@shown_day - 1)

@@ -16,7 +16,7 @@ import ./performance
 pub view Aquarium() {
   live light = performance.light(playback.act)
   live tide = playback.entry?.habitat.water.tide else outlook.forecast?.habitat.water.tide else 0
-  live heads = cast.at_rest(outlook.sleepers).map(one => one.pose.head())
+  live heads = cast.at_rest(outlook.couples).map(one => one.pose.head())
 
   <svg
     id="tank"

@@ -51,7 +51,7 @@ test "the outlook counts the young born already, and a finished season has none"
     solution(:first_light),
     past: List.filled(27, solution(:first_light)),
   )
-  expect outlook_of(tab) == bright
+  expect outlook_of(tab) == bright and tab.screen().contains("Outlook")
   tab.click("Skip a day")
-  expect outlook_of(tab).is_empty()
+  expect outlook_of(tab).is_empty() and not tab.screen().contains("Outlook")
 }

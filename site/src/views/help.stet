@@ -41,6 +41,12 @@ pub view Help(on.close) {
           "lets each move an hour toward the other, and the more they've danced, the longer they "
           "dance. Eggs pass only at a dance, and only to an empty pouch. Ripe eggs last two dawns."
         </p>
+        <h3>"Looking ahead"</h3>
+        <p>
+          "The outlook is how the season would go if you left the tank as it is. Trouble is a "
+          "missed dance, eggs let go, or a seahorse who's hungry or stranded. Pick a later day in "
+          "the calendar to preview it. Moving a piece then still changes today's tank."
+        </p>
         <h3>"Keys"</h3>
         <p>"With the focus on the tank, Enter places a piece, and then the arrows move it."</p>
         <shortcuts.Sheet commands={commands.all}/>

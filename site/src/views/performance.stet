@@ -16,7 +16,7 @@ import ../story
 
 live actors: List<Actor> = match (playback.entry, playback.cue) {
   (some(entry), some(cue)) => cast.on_cue(entry, cue)
-  else => cast.at_rest(outlook.sleepers)
+  else => cast.at_rest(outlook.couples)
 }
 
 pub view Seahorses() {

@@ -17,9 +17,11 @@ has been tried only in Chromium.
 
 - Choose grass, a current or a feeder, and press the water to place it. Drag a piece to move it.
   Dotted lines forecast the next dawn as you drag, and a ring shows the reach of whoever is stuck.
-- **Watch the dawn** plays a day. You can also skip a day or a week.
-- The paired calendar shows every dance, near miss, transfer of eggs and birth. Pick a day to read
-  about it, watch it again or go back to it.
+  For the couple that you follow, dashed lines go on to food and solid ones go home. A cross marks a
+  feeder or a home that isn't reached.
+- **Watch the dawn** plays a day. You can also skip a day or a week, or skip to trouble.
+- The paired calendar shows every dance, near miss, transfer of eggs and birth, and the days still
+  to come are hatched. Pick a past day to read about it, watch it again or go back to it.
 - Your tanks are saved in the browser. Undo takes back up to 200 moves or days, until you reload,
   change tanks or play in another tab. **How it works** lists the keys.
 
@@ -64,7 +66,8 @@ site/src/rules/couple.stet.
 - **Eggs pass only to an empty pouch,** and only at a dance. At a dance they do pass if her eggs are
   ripe and his pouch is empty.
 - **The young born never outnumber the eggs received,** in any one brood or in total. A brood is
-  born when it's due, and shrinks only on its father's hard days, by a tenth.
+  born when it's due, and shrinks only on its father's hard days, by a tenth. Each day reports
+  just the number that he loses.
 - **Each swim ends at a perch that's within the seahorse's reach** for that day, which follows from
   its energy and from whether he's heavy. A day's swims join up from where it woke to where it
   sleeps.
@@ -84,8 +87,13 @@ These are proved elsewhere in site/src/rules.
 - **Every day of a season starts where the last one ended,** with that day's tide and the grass,
   feeders and currents that were in the tank then. So all of the above holds all season.
 - **The forecast is exactly the day that follows,** and the same layouts always give the same days.
-- **The season's totals are the sums of its days' births and dances.** At no point has a couple had
-  more young than the eggs that passed, with the 60 that he began with.
+- **The outlook is exactly the days that follow,** for as long as the layout stays the same, and it
+  keeps the days that have been played.
+- **The first trouble** is the earliest from a given day on, with the first couple listed who have
+  it. The days that Skip to trouble counts have none, and end at a trouble or the season's end.
+- **The season's totals are the sums of its days' births, losses and dances.** On every day, a
+  couple's eggs that passed, with the 60 that he began with, equal the young who were born, were
+  reported lost or are in his pouch. Counting the clutches let go is only tested.
 - **Placing, moving or removing a piece** never exceeds the supplies, leaves a sleeper in open
   water, or changes another piece or a past day. It's refused only if that kind has run out, or the
   piece is a sleeper's only perch. Going back to a morning restores that morning's layout.
@@ -101,9 +109,13 @@ These are only tested:
 - That the page's handlers use those rules, and saving, Undo and Redo. A test fails if a change to
   the rules alters one of four sample seasons, since it would alter people's saved ones too.
 - That a tab which has missed another's save never writes over it.
+- That looking ahead saves nothing and leaves the date, the stars and Undo alone, and when a preview
+  begins and ends.
 - That a couple are never said to be in step if daily dances would still lose their clutch.
 - All that the page draws and says, including the forecast, the animation and distances in
-  centimeters. Each couple's row of the calendar is read back for a whole season in two tanks.
+  centimeters. Each couple's row of the calendar is read back for a whole season in two tanks,
+  and so is an outlook, against the same days once they're played.
+- That tags keep clear of heads, and that seahorses who share a perch all hold it.
 - That nothing panics.
 
 ## What the owner has settled
@@ -127,6 +139,10 @@ These are only tested:
 - Ripe eggs last for two dawns. A near miss is a dawn that ends with partners within 25 cm.
 - She takes the first swim at dawn, and then they take turns. Food reaches 11 cm from a feeder.
 - A tank keeps the most stars that it has ever earned, even after Undo or a new season.
+- Picking today or a later day ends a show. Today's diary is its forecast. A preview belongs to one
+  tab, and outlasts an Undo that only moves a piece. It leaves the score and the young who swim in
+  the background as they are today.
+- "All is ready" is said only before the first dawn, as the other hints are.
 - All tabs show the same tank. One that has missed a save drops its next move, catches up and says
   so. A save that can't be read gives a fresh page, and its text is kept as "seahorses.unread".
 - The page is always dark, as an aquarium's hall is.
@@ -135,12 +151,12 @@ These are only tested:
 
 | In site/src | |
 |-|-|
-| rules/ | The water, swimming, breeding, a day and a season, with no vars or views |
+| rules/ | The water, swimming, breeding, a day, a season and its trouble, with no vars or views |
 | rules/proofs/ | The lemmas about a whole season |
 | show/ | Turns a day into acts and poses, also with no vars or views |
 | story.stet | Puts a day into words |
-| state/ | What's saved, dragging, playback and the shortcuts |
-| drawing/ | The SVG for seahorses, scenery, pieces and the calendar's marks |
+| state/ | What's saved, dragging, the outlook, playback and the shortcuts |
+| drawing/ | The SVG for seahorses, scenery, pieces, forecasts and the calendar's marks |
 | views/ | The page's panels, which app.stet lays out |
 
 It uses Stet's look, icons, tabs, dialog, toasts, tooltips and shortcuts, and extra/undo. It leaves

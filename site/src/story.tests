@@ -1,6 +1,6 @@
 import ./rules/breeding { Pace }
 import ./rules/layout { Layout, nearest_spot }
-import ./rules/samples { solution }
+import ./rules/samples { almost, solution }
 import ./rules/swimming { Habitat }
 import ./rules/tanks { Tank }
 
@@ -78,4 +78,10 @@ test "a hungry father loses young each day, until his pouch is empty" {
   last_lines = entries.map(entry => texts(tell(entry.days[0])).last() else "")
   expect last_lines[..6] == [6, 6, 5, 5, 4, 4].map(young => "Pip loses {young} young.")
   expect last_lines[6..].all(line => line == "Juno and Pip can't reach food.")
+}
+
+test "a father who's both hungry and stranded loses one tenth a day, and not two" {
+  entries = Season(:spring_tides, List.filled(15, almost(:spring_tides))).entries
+  losses = entries.flat_map(entry => texts(tell(entry.days[0]))).filter(it => it.contains("loses"))
+  expect losses == ["Finn loses 12 young.", "Finn loses 11 young.", "Finn loses 10 young."]
 }

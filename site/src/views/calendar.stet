@@ -30,7 +30,10 @@ pub view Calendar() {
   <section class="calendar" aria-label="Calendar">
     <header>
       <h2>"Paired calendar"</h2>
-      <marks.Legend has_outlook={not keeper.season.is_over()} has_tide={keeper.tank.spring_tide > 0}/>
+      <marks.Legend
+        has_outlook={not keeper.season.is_over()}
+        has_tide={keeper.tank.spring_tide > 0}
+      />
     </header>
     <div id="sheet" class="sheet">
       <div class="names">

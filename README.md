@@ -21,7 +21,8 @@ has been tried only in Chromium.
   feeder or a home that isn't reached.
 - **Watch the dawn** plays a day. You can also skip a day or a week, or skip to trouble.
 - The paired calendar shows every dance, near miss, transfer of eggs and birth, and the days still
-  to come are hatched. Pick a past day to read about it, watch it again or go back to it.
+  to come are hatched. Pick a past day to read about it, watch it again, go back to it or use its
+  layout.
 - Your tanks are saved in the browser. Undo takes back up to 200 moves or days, until you reload,
   change tanks or play in another tab. **How it works** lists the keys.
 
@@ -50,6 +51,24 @@ Three things must always hold:
 - If the tank is left alone, every remaining day goes exactly as the outlook showed.
 - Looking ahead passes no day, earns no star, saves nothing and adds no step to Undo.
 - Every egg that a father has received is born, reported lost, or still in his pouch.
+
+## Using an earlier layout
+
+- **Use this layout,** in a played day's diary, arranges today's tank as it was on that day: the
+  grass, the feeders, and the currents, each facing as it did. Pieces placed since then return to
+  the supplies, and those removed come back. It doesn't ask first.
+- It's one step of Undo, and is saved like any other move. It ends a show, leaves no piece selected
+  and says what was done. The diary stays on its day.
+- It works in a finished season too, so that **Try again** starts from that layout.
+- It's disabled while the tank has the same pieces in the same places, with its currents facing the
+  same ways, in whatever order they were placed.
+- **It's refused if it would leave a sleeper in open water,** as any other move is, even in a
+  finished season. The page then names the sleeper, and nothing changes.
+
+Two things must always hold:
+
+- Using a layout passes no day, and changes no played day, no score and no star.
+- One Undo puts every piece back where it was.
 
 ## The rules that it keeps
 

@@ -102,6 +102,33 @@ pub fn Plan.remove(edit self, season: Season, id: Int) {
   @layout.remove(id)
 }
 
+// Arranges today's tank as it was on `day`. It's all or nothing, so one sleeper holds it all back.
+pub fn Plan.use_layout(edit self, season: Season, day: Int) {
+  require 1 <= day <= @past.size
+
+  spec wanted = old @past[day - 1]
+  claim @past == old @past
+  claim @layout == if fails { old @layout } else { wanted }
+  claim fails == drops_a_sleeper(old @layout.pieces, wanted.pieces, season)
+  claim not drops_a_sleeper(old @layout.pieces, @layout.pieces, season)
+
+  earlier = @past[day - 1]
+  for couple in season.couples {
+    for one in [couple.her, couple.him] {
+      if can_rest(one.perch, @layout, season) and not can_rest(one.perch, earlier, season) {
+        fail Refusal.in_use(one.name)
+      }
+    }
+  }
+
+  @layout = earlier
+}
+
+fn can_rest(place: Point, layout: Layout, season: Season) -> Bool {
+  season.couples.any(couple => couple.her.home == place or couple.him.home == place)
+    or layout.pieces.any(piece => piece.kind == :grass and piece.at == place)
+}
+
 // Lets `count` days go by, or as many as the season has left.
 pub fn Plan.pass_days(edit self, count: Size) {
   claim @layout == old @layout and @past.size == min(old @past.size + count, 28)

@@ -1,6 +1,6 @@
 import ./layout { nearest_spot }
 import ./point { Point }
-import ./samples { arranged, solution }
+import ./samples { almost, arranged, solution }
 import ./tanks { Tank }
 
 const middle = Point { x: 500, y: 300 }
@@ -72,12 +72,50 @@ test "rewinding brings back that day's tank, and starting again keeps today's" {
   expect plan == Plan { past: [Layout(), Layout()] }
 }
 
+test "using a day's layout brings back its tank, and keeps the days since" {
+  past = [Layout(), solution(:first_light), almost(:first_light)]
+  var plan = Plan { past, layout: arranged([(250, 200)], [], [(800, 200)]) }
+  day = each(1, 2, 3)
+  plan.use_layout(Season(:first_light, past), day)
+  expect plan == Plan { past, layout: past[day - 1] }
+}
+
+// Iris is asleep at (520, 340), after a day in `first` and another with a tuft there.
+fn stranded_after(first: Layout) -> (Plan, Season) {
+  layout = arranged([(300, 340), (520, 340)])
+  (Plan { past: [first, layout], layout }, Season(:outflow, [first, layout]))
+}
+
+test "a layout with no grass under a sleeper is refused whole" {
+  first = each(Layout(), arranged([(521, 340)]), arranged([], [(520, 340)], [(520, 340)]))
+  (before, season) = stranded_after(first)
+  var plan = copy before
+  expect plan.use_layout(season, 1) fails :in_use("Iris")
+  expect plan == before
+}
+
+test "a layout can be used if any of its tufts is under the sleeper" {
+  first = arranged([(520, 340)])
+  (before, season) = stranded_after(first)
+  expect season.couples[0].her.perch == Point { x: 520, y: 340 }
+  var plan = copy before
+  plan.use_layout(season, 1)
+  expect plan.layout == first
+}
+
+test "a layout needs no tuft on the coral where a neighbor is sleeping" {
+  var plan = Plan { past: [Layout()], layout: arranged([(620, 400)]) }
+  plan.use_layout(Season(:lagoon, plan.past), 1)
+  expect plan.layout == Layout()
+}
+
 type Move =
   | add(Kind, Point)
   | shift(piece: u8, right: i8)
   | remove(piece: u8)
   | pass_day
   | rewind(day: u8)
+  | use_layout(day: u8)
   | start_again
 
 type Moves = List<Move> where it.size <= 30
@@ -94,14 +132,22 @@ fn make(move: Move, edit plan: Plan, season: Season) {
     }
     :pass_day => plan.pass_days(1)
     :rewind(day) => plan.rewind(day % 6)
+    :use_layout(day) => if not plan.past.is_empty() {
+      plan.use_layout(season, 1 + Int(day) % plan.past.size)
+    }
     :start_again => plan.start_again()
   }
 }
 
-// It begins with Iris stranded on a tuft, so that many of the moves have a sleeper to disturb.
-test "whatever the keeper does, everyone has a perch and the supplies hold" (moves: Moves) {
+// It begins with Iris stranded on a tuft, so that many of the moves have a sleeper to disturb. That
+// may follow a day in a bare tank, whose layout has no perch for her.
+test "whatever the keeper does, everyone has a perch and the supplies hold" (
+  moves: Moves,
+  began_bare: Bool,
+) {
   tank = Tank.outflow
   var plan = Plan { layout: arranged([(300, 340), (520, 340)]) }
+  if began_bare { plan.past.push(Layout()) }
   plan.pass_days(1)
   for move in moves {
     season = Season(tank, plan.past)

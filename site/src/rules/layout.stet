@@ -20,6 +20,11 @@ pub fn Piece.stream(self) -> Stream {
   Stream { center: @at, flow: if @flows_left { -current_flow } else { current_flow } }
 }
 
+// Nobody looking at the tank could tell the two apart.
+fn Piece.looks_like(self, other: Piece) -> Bool {
+  @kind == other.kind and @at == other.at and (@kind != :current or @flows_left == other.flows_left)
+}
+
 pub type Layout { pub readonly pieces: List<Piece> = [] }
   // An id names just one piece.
   // allow(slow-guard): No tank supplies more than 11 pieces.
@@ -49,6 +54,15 @@ pub fn Layout.find(self, id: Int) -> Piece? {
 
   @pieces.first_where(piece => piece.id == id)
 }
+
+// The two have the same pieces in the same places, whatever their ids and their order.
+pub fn Layout.is_arranged_like(self, other: Layout) -> Bool {
+  claim result == every piece: Piece { @count_like(piece) == other.count_like(piece) }
+
+  (@pieces + other.pieces).all(piece => @count_like(piece) == other.count_like(piece))
+}
+
+fn Layout.count_like(self, piece: Piece) -> Int { @pieces.count(other => other.looks_like(piece)) }
 
 // The id is the lowest that's free.
 pub fn Layout.new_piece(self, kind: Kind, at: Point) -> Piece {

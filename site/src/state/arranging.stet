@@ -119,6 +119,19 @@ pub fn remove() {
   Window.focus("tank")
 }
 
+// Like any change to the plan, this ends a show.
+pub fn use_layout(day: Int) {
+  is_done = keeper.revise(plan => plan.use_layout(keeper.season, day)) catch :in_use(name) {
+    return toasts.show(
+      "{name} is sleeping on grass that wasn't there on day {day}, so that layout can't be used now.",
+    )
+  }
+
+  if not is_done { return }
+  let_go()
+  toasts.show("The tank is arranged as it was on day {day}.")
+}
+
 fn put(piece: Piece) {
   keeper.revise(plan => plan.put(keeper.season, piece)) catch refusal { explain(refusal) }
 }

@@ -103,6 +103,16 @@ test "a tab that missed a save doesn't skip to a trouble that has gone" {
   expect tab.is_visible("Day 2 of 28") and pieces(tab).is_empty()
 }
 
+test "a tab that missed a save doesn't say that it has used a layout" {
+  tab = open_tank(:first_light, Layout(), past: [solution(:first_light)])
+  other = open_tab("/", browser: "other")
+  other.click("Skip a day")
+  miss_saves(tab, other)
+  tab.click("Use this layout")
+  expect tab.is_visible("Another tab has changed things, so that wasn't done. Here's the latest.")
+  expect not tab.is_visible("The tank is arranged as it was on day 1.") and pieces(tab).is_empty()
+}
+
 test "a tab that missed a change of tank has no dawn to show" {
   (tab, other) = (open_tab("/"), open_tab("/", browser: "other"))
   other.click("The Lagoon")
@@ -214,6 +224,7 @@ const changes: List<(Text, Text)> = [
   ("Watch the dawn", "enter"),
   ("Start the season again", "enter"),
   ("Go back to this morning", "enter"),
+  ("Use this layout", "enter"),
   ("Undo", "enter"),
   ("Redo", "enter"),
   ("The tank. Press Enter to place a piece.", "enter"),
@@ -221,10 +232,11 @@ const changes: List<(Text, Text)> = [
   ("Grass, 50 cm across and 30 cm down", "delete"),
 ]
 
-// A piece and two days, with a step to undo and one to redo, so that every control has work to do.
+// A piece, two days and another piece, with a step to undo and one to redo, so that every control
+// has work to do.
 fn set_scene(tab: BrowserTab) {
   tab.store(:local, "seahorses", none)
-  for step in [Step.plant, :skip_day, :skip_day, :skip_day, :undo] { perform(tab, step) }
+  for step in [Step.plant, :skip_day, :skip_day, :plant, :skip_day, :undo] { perform(tab, step) }
 }
 
 test "whatever save a tab has missed, none of its controls changes what was saved" {

@@ -2,6 +2,7 @@
 import icons { Icon }
 import ../drawing/marks
 import ../rules/season { Entry }
+import ../state/arranging
 import ../state/keeper
 import ../state/outlook
 import ../state/playback
@@ -93,6 +94,14 @@ view Diary(entry: Entry) {
         <button class="ghost small" on.click={keeper.rewind(entry.number)}>
           <Icon name={icons.history}/>
           "Go back to this morning"
+        </button>
+        <button
+          class="ghost small"
+          disabled={keeper.plan.layout.is_arranged_like(entry.layout)}
+          on.click={arranging.use_layout(entry.number)}
+        >
+          <Icon name={icons.copy_icon}/>
+          "Use this layout"
         </button>
       } else {
         <p class="unplayed">"Not played yet. Today is day {outlook.today}."</p>

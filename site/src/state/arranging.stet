@@ -130,6 +130,9 @@ pub fn use_layout(day: Int) {
   if not is_done { return }
   let_go()
   toasts.show("The tank is arranged as it was on day {day}.")
+
+  // The button is now disabled, and would drop the focus.
+  Window.focus("diary-day")
 }
 
 fn put(piece: Piece) {

@@ -196,3 +196,27 @@ test "a sleeper holds her grass in a finished season too" {
     "Iris is sleeping on grass that wasn't there on day 1, so that layout can't be used now."
   )
 }
+
+test "a layout can be used and undone by keyboard, and the focus stays in the diary" {
+  tab = spoiled_on_day_3()
+  tab.focus("Watch again")
+  tab.press("tab")
+  tab.press(each("enter", "space"))
+  expect pieces(tab) == first_light_pieces and tab.is_focused(css(".diary h3"))
+  tab.press("ctrl+z")
+  expect pieces(tab)[2] == "Grass, 67 cm across and 32 cm down"
+}
+
+test "the diary's three buttons fit on a phone, in two rows at most" {
+  tab = spoiled_on_day_3()
+  tab.resize(each(320, 390, 620), 800)
+  diary = tab.bounding_box(css(".diary"))
+  first = tab.bounding_box("Watch again")
+  for label in ["Watch again", "Use this layout", "Go back to this morning"] {
+    box = tab.bounding_box(label)
+    expect diary.x <= box.x and box.x + box.width <= diary.x + diary.width
+    expect box.y < first.y + 2.0 * first.height
+  }
+
+  expect not tab.overflows_horizontally(css("html"))
+}

@@ -85,15 +85,11 @@ view Date(number: Int) {
 view Diary(entry: Entry) {
   <div class="diary">
     <header>
-      <h3>"Day {entry.number}"</h3>
+      <h3 id="diary-day" tabindex="-1">"Day {entry.number}"</h3>
       if entry.number < outlook.today {
         <button class="ghost small" on.click={playback.replay(entry)}>
           <Icon name={icons.play}/>
           "Watch again"
-        </button>
-        <button class="ghost small" on.click={keeper.rewind(entry.number)}>
-          <Icon name={icons.history}/>
-          "Go back to this morning"
         </button>
         <button
           class="ghost small"
@@ -102,6 +98,10 @@ view Diary(entry: Entry) {
         >
           <Icon name={icons.copy_icon}/>
           "Use this layout"
+        </button>
+        <button class="ghost small" on.click={keeper.rewind(entry.number)}>
+          <Icon name={icons.history}/>
+          "Go back to this morning"
         </button>
       } else {
         <p class="unplayed">"Not played yet. Today is day {outlook.today}."</p>

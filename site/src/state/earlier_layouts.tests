@@ -220,3 +220,9 @@ test "the diary's three buttons fit on a phone, in two rows at most" {
 
   expect not tab.overflows_horizontally(css("html"))
 }
+
+test "the help mentions it" {
+  tab = open_tab("/")
+  tab.click("How it works")
+  expect tab.has_text(css("dialog"), "pick that day in the calendar and press Use this layout.")
+}

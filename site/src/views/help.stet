@@ -17,7 +17,9 @@ pub view Help(on.close) {
         <h3>"Arranging"</h3>
         <p>
           "Choose grass, a current or a feeder, and press the water to place it. Drag a piece to "
-          "move it, between any two days. The forecast in the tank is exact."
+          "move it, between any two days. The forecast in the tank is exact. To arrange the tank "
+          "as it was on a played day, pick that day in the calendar and press Use this layout. No "
+          "day passes, and Undo takes it back. It's refused if a sleeper would lose its grass."
         </p>
         <h3>"Swimming"</h3>
         <p>

@@ -116,6 +116,9 @@ These are proved elsewhere in site/src/rules.
 - **Placing, moving or removing a piece** never exceeds the supplies, leaves a sleeper in open
   water, or changes another piece or a past day. It's refused only if that kind has run out, or the
   piece is a sleeper's only perch. Going back to a morning restores that morning's layout.
+- **Using a played day's layout** gives just the pieces that were in the tank then, and keeps every
+  played day's layout, so no day passes and the days and the score are the same. It's refused
+  exactly when it would leave a sleeper in open water, and then it changes nothing.
 
 **Where the proofs stop.** They're about the rules' values, and not about the page. They also cover
 only calls that return. Sums and ranges that the compiler couldn't prove safe are checked at run
@@ -130,6 +133,8 @@ These are only tested:
 - That a tab which has missed another's save never writes over it.
 - That looking ahead saves nothing and leaves the date, the stars and Undo alone, and when a preview
   begins and ends.
+- That using a layout is one step of Undo, leaves the stars alone, keeps within the supplies and
+  ends a show, and when its button is disabled.
 - That a couple are never said to be in step if daily dances would still lose their clutch.
 - All that the page draws and says, including the forecast, the animation and distances in
   centimeters. Each couple's row of the calendar is read back for a whole season in two tanks,
@@ -161,6 +166,11 @@ These are only tested:
 - Picking today or a later day ends a show. Today's diary is its forecast. A preview belongs to one
   tab, and outlasts an Undo that only moves a piece. It leaves the score and the young who swim in
   the background as they are today.
+- A sleeper holds back a whole layout, since keeping just its tuft would give a tank that was never
+  played, and might take more grass than there is. **Go back to this morning** still works then.
+- Of two perches or feeders that are exactly as near, a seahorse takes the one placed first. So the
+  same pieces, placed in another order, can very rarely give another outlook while **Use this
+  layout** is disabled. Moving any piece enables it, and it brings back the order too.
 - "All is ready" is said only before the first dawn, as the other hints are.
 - All tabs show the same tank. One that has missed a save drops its next move, catches up and says
   so. A save that can't be read gives a fresh page, and its text is kept as "seahorses.unread".

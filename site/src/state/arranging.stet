@@ -123,7 +123,7 @@ pub fn remove() {
 pub fn use_layout(day: Int) {
   is_done = keeper.revise(plan => plan.use_layout(keeper.season, day)) catch :in_use(name) {
     return toasts.show(
-      "{name} is sleeping on grass that wasn't there on day {day}, so that layout can't be used now.",
+      "{name} is sleeping on grass that wasn't there on day {day}, so that layout can't be used now."
     )
   }
 

@@ -72,44 +72,48 @@ Two things must always hold:
 
 ## The rules that it keeps
 
-These are proved for any couple in any water, by the claims on `live_day` in
-site/src/rules/couple.stet.
+Her clock counts down to ripe eggs, and his to an empty pouch. These rules are proved for any couple
+in any water, by the claims on `live_day` in site/src/rules/couple.stet.
 
 - **Partners adjust their timing only on mornings when they meet.** They dance exactly when their
   swims at dawn end in the same place. On any other day both clocks just run on by 24 hours, and
   hers starts afresh if her eggs have waited two dawns.
 - **An adjustment never leaves them further out of step,** and brings them closer unless they're
-  within an hour already. Each minute of the dance lets each move by an hour. They use all the
-  hours that help, and never pass each other. Ripe eggs count as ready now, however long they've
-  waited, so a couple can be within an hour and still lose the clutch.
+  within an hour already. Each minute of the dance lets each move its clock by an hour. They use all
+  the hours that help, and never overshoot. Being in step doesn't save eggs that have already waited
+  two dawns.
 - **Eggs pass only to an empty pouch,** and only at a dance. At a dance they do pass if her eggs are
   ripe and his pouch is empty.
 - **The young born never outnumber the eggs received,** in any one brood or in total. A brood is
-  born when it's due, and shrinks only on its father's hard days, by a tenth. Each day reports
-  just the number that he loses.
-- **Each swim ends at a perch that's within the seahorse's reach** for that day, which follows from
-  its energy and from whether he's heavy. A day's swims join up from where it woke to where it
-  sleeps.
+  born when it's due. It shrinks only on a day when its father goes hungry or can't get home, and
+  then by a tenth, rounded up. The day reports exactly how many he loses.
+- **Each swim ends at a perch that's within the seahorse's reach,** once the current is allowed for.
+  Reach grows with energy, and a father has less in the three days before a birth. A day's swims
+  join up from where it woke to where it sleeps.
 - **Each swim takes the perch in reach that's nearest its goal.** That's its partner at dawn, then
   the nearest feeder, and then home. It has 3, 2 and 4 swims for those, and gives up early only if
-  no perch is nearer or it has found food. Its energy then rises or falls as the day went.
+  no perch in reach is nearer, or it has found food. A meal and a night at home add energy, up to a
+  limit, and any other day costs some.
 
 These are proved elsewhere in site/src/rules.
 
-- **A flow that's against a swim comes off its reach in full,** if it fills the rectangle between
-  the two perches. The flow is the tide and the streams together, up to 9 cm. Any swim feels the
-  average of eight evenly spaced samples. How near that is to the true average is only tested, and a
-  swim that clips a stream's corner may not feel it.
+- **Swimming against the water shortens a swim.** If 4 cm of flow is against a seahorse everywhere
+  between two perches, it gets at most its reach less 4 cm across the tank. The flow is the tide and
+  the currents together, up to 9 cm. Where it varies, a swim feels the average at eight evenly
+  spaced points, so one that clips a current's corner may not feel it. How near that is to the true
+  average is only tested.
 - **Dances grow with familiarity,** from 2 minutes to 9, and never lose a figure. Each meeting adds
   one to a couple's familiarity.
 - **A near miss** is exactly a dawn with no dance that ends with partners within 25 cm.
 - **Every day of a season starts where the last one ended,** with that day's tide and the grass,
   feeders and currents that were in the tank then. So all of the above holds all season.
-- **The forecast is exactly the day that follows,** and the same layouts always give the same days.
-- **The outlook is exactly the days that follow,** for as long as the layout stays the same, and it
-  keeps the days that have been played.
-- **The first trouble** is the earliest from a given day on, with the first couple listed who have
-  it. The days that Skip to trouble counts have none, and end at a trouble or the season's end.
+- **The forecast and the outlook are exactly the days that follow,** for as long as the tank is left
+  alone. The outlook keeps the played days as they were.
+- **The same layouts always give the same days.** A layout includes the order in which its pieces
+  were placed, which breaks ties. So removing a piece and placing it again on the same spot can,
+  rarely, change a season and its stars.
+- **The first trouble is the earliest one to come,** with the first couple listed who have it. Skip
+  to trouble plays all the days before it, or the rest of the season if there's none.
 - **The season's totals are the sums of its days' births, losses and dances.** On every day, a
   couple's eggs that passed, with the 60 that he began with, equal the young who were born, were
   reported lost or are in his pouch. Counting the clutches let go is only tested.
@@ -120,10 +124,11 @@ These are proved elsewhere in site/src/rules.
   played day's layout, so no day passes and the days and the score are the same. It's refused
   exactly when it would leave a sleeper in open water, and then it changes nothing.
 
-**Where the proofs stop.** They're about the rules' values, and not about the page. They also cover
-only calls that return. Sums and ranges that the compiler couldn't prove safe are checked at run
-time, and a saved season's length, places and ids are checked as it's loaded. A save that's been
-edited by hand can have more pieces than the tank supplies, or no grass under a sleeper.
+**Where the proofs stop.** They cover what the rules work out, and not what the page shows or does
+with a press. They don't rule out a panic: sums and ranges that the compiler couldn't prove safe are
+checked as the page runs. A saved season's length, places and ids are checked as it's loaded, but
+one that's been edited by hand can have more pieces than the tank supplies, or no grass under a
+sleeper.
 
 These are only tested:
 

@@ -47,3 +47,48 @@ README.md names both of these gaps, and each can cost a player stars.
    with the keys. The tank looks the same, but the outlook is 580 young and 2 stars, and day 1's
    **Use this layout** is disabled. Moving a piece and then using it gives 600 again. Putting one
    piece back like this changed the young born in 5 of those 1,555 layouts.
+
+## 2027-01-09, at 3e06da3
+
+This looked where the review above didn't. One small bug was found, and none in the rules. The code
+hasn't changed since that review, so its bug and its two questions are still open.
+
+**What was tried,** on the built page in Chromium. Touch was emulated, and no real phone was used.
+
+- Taps on pieces that are close together, taps that slip, a tablet, and a phone on its side.
+- Two whole seasons watched with **Keep going**, in the Lagoon and Spring Tides. Both ended as their
+  outlooks said, and no frame had a broken coordinate.
+- All 28 days of 200 random layouts at a phone's width, for each couple. In those 9,800 views, the
+  tags, the card and the diary agreed, and nothing panicked.
+- Site data blocked, which plays on and warns. Coming back with the browser's Back button after
+  another tab has played, which catches up and loses nothing.
+- The keyboard's focus after Undo and **Try again**, forced colors, and a drag in the Lagoon with
+  the processor slowed four times, which took about 0.1 s a move.
+
+### Bug: a tap on a piece selects its neighbor, so the wrong one is removed or turned
+
+It happens when a piece that was placed later is within about 2 cm. It was seen at 390 by 844 and
+820 by 1180, with the tap on the exact middle of the piece. A mouse selects the right one. The ring
+does show on the neighbor, and Undo takes the change back until a reload.
+
+| Input | Right answer | What it did |
+|-|-|-|
+| In First Light, put grass at (34, 32), (52, 30) and (68, 32), and then a feeder at (52, 28). Tap the tuft at (52, 30), and then **Remove**. | The tuft goes, since it's the one that was tapped. | It removed the feeder and left the tuft. Tapping the tuft three times first made no difference. |
+| Arrange the Outflow as in the ticket's case 3, with currents at (50, 30) and then (50, 32). Tap the one at (50, 30), and then **Turn around**. | The current at (50, 30) flows to the right. | It turned the one at (50, 32). |
+
+### For the owner to decide
+
+1. **Should a tap that slips move a piece?** At 390 by 844, with S, tap the third tuft and let the
+   finger slip 4 px to the left. Chromium still counts that as a tap, but the tuft moves 1.1 cm,
+   that's saved, and the outlook falls from 300 young to 43. Ignoring a slip would make the
+   smallest drags harder.
+2. **Should the tank fit a phone on its side?** At 844 by 390 it's taller than the window, and
+   **Watch the dawn** is below it. Once it fills the window, a swipe up from the water doesn't
+   scroll, and with S it planted a tuft at (72, 17). The 17 px margin beside the tank does scroll.
+3. **Should every couple's card warn of lost eggs?** A couple who aren't followed get a line for
+   each other kind of trouble. In the Lagoon, play nine days with just a tuft at (47, 34). Add grass
+   at (34, 34), (84, 28), (58, 27), (73, 27), (22, 25) and (61, 28), and feeders at (53, 39) and
+   (55, 37). Opal & Sol's card says only "They dance for 2 minutes", though she lets her eggs go
+   that day. The calendar and the diary do show it.
+4. **Should tags keep clear of feeders too?** On a phone, with S's feeder moved to (52, 24.5),
+   "They'll dance here" hides its cup completely.

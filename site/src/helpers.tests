@@ -24,11 +24,15 @@ pub fn pieces(tab: BrowserTab) -> List<Text> {
 // Opens the page in a tank that's been arranged already, after the days in `past`.
 pub fn open_tank(tank: Tank, layout: Layout, past: List<Layout> = []) -> BrowserTab {
   tab = open_blank_tab()
+  load(tab, tank, layout, past)
+  tab
+}
+
+pub fn load(tab: BrowserTab, tank: Tank, layout: Layout, past: List<Layout>) {
   saved =
     json.fill(`{"tank": ?, "progress": [[?, {"plan": ?}]]}`, tank, tank, Plan { past, layout })
   tab.store(:local, "seahorses", saved)
   tab.visit("/")
-  tab
 }
 
 // What's said beside the goal: how the season would end, and its first trouble.
@@ -43,4 +47,20 @@ pub fn places(tab: BrowserTab) -> List<Text> {
     transform = tab.attribute(css(".creature:nth-child({i + 1} of .creature)"), "transform") else ""
     transform.cut(')').0.replace("translate(", "")
   })
+}
+
+// The window and the pointer that the page is used with.
+pub table Device | width: Int | height: Int | has_touch: Bool {
+  desktop       | 1400 | 1000 | false
+  narrow_window | 390  | 844  | false
+  phone         | 390  | 844  | true
+  tablet        | 820  | 1180 | true
+}
+
+pub fn open_on(device: Device, tank: Tank, layout: Layout, past: List<Layout> = []) -> BrowserTab {
+  tab = open_blank_tab()
+  if device.has_touch { tab.add_touch_screen() }
+  tab.resize(device.width, device.height)
+  load(tab, tank, layout, past)
+  tab
 }

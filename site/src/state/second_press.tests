@@ -1,7 +1,8 @@
 // A double-click on a button does only what that button says.
 import test_tabs { BrowserTab, css, wait }
-import ../helpers { Device, open_on, outlook_of, pieces, press_at }
-import ../rules/samples { solution }
+import ../helpers { Device, load, nudge, open_on, outlook_of, pieces, press_at }
+import ../rules/samples { almost, solution }
+import ../rules/tanks { Tank }
 
 with test_tabs
 
@@ -14,13 +15,14 @@ fn aim(tab: BrowserTab, target: Str) -> (F64, F64) {
 
 // Presses whatever is now at that spot of the window.
 fn press(tab: BrowserTab, device: Device, spot: (F64, F64)) {
-  page = tab.bounding_box(css("html"))
-  (x, y) = (spot.0 - page.x, spot.1 - page.y)
+  front = css(if tab.count(css("dialog")) == 0 { "html" } else { "dialog" })
+  box = tab.bounding_box(front)
+  (x, y) = (spot.0 - box.x, spot.1 - box.y)
   if device.has_touch {
-    tab.finger_down(css("html"), x, y)
+    tab.finger_down(front, x, y)
     tab.finger_up()
   } else {
-    tab.point_at(css("html"), x, y)
+    tab.point_at(front, x, y)
     tab.pointer_down()
     tab.pointer_up()
   }
@@ -84,4 +86,79 @@ test "a double-click on Remove plants nothing, but a click there a second later 
   wait(1s)
   press(tab, :desktop, spot)
   expect pieces(tab) == tufts + ["Grass, 88 cm across and 17 cm down"]
+}
+
+// Between them, these show every button that the page has.
+type Scene = arranging | previewing | refused | watching | finished | reading_help
+
+// This uses the keys, so that no press has come before.
+fn set_scene(tab: BrowserTab, scene: Scene) {
+  (tank, layout, days) = match scene {
+    :arranging | :refused => (Tank.outflow, solution(:outflow), 12)
+    :finished => (Tank.first_light, solution(:first_light), 28)
+    else => (Tank.spring_tides, almost(:spring_tides), 8)
+  }
+
+  load(tab, tank, layout, List.filled(days, layout))
+  match scene {
+    :arranging => {
+      for _ in 0..4 { nudge(tab, 6, "up") }
+      for _ in 0..2 { tab.press("ctrl+z") }
+    }
+    :previewing => tab.press_in("Day 20", "enter")
+    :refused => tab.press_in(css("#tank"), "enter")
+    :watching => tab.press("w")
+    :finished => {}
+    :reading_help => tab.press_in("How it works", "enter")
+  }
+}
+
+// Each control that can be pressed, apart from the pieces and all but one of the calendar's days.
+// The screen gives one as "[Name]", "[Name, on]" or "[Name: text]".
+fn controls(tab: BrowserTab) -> List<Text> {
+  var names = List<Text>()
+  for part in tab.screen().split('[').list()[1..] {
+    shown = part.cut(']').0.replace(", on:", ":").replace(", on", "")
+    name = if shown.starts_with("First trouble") { part.cut(']').0 } else { shown.cut(':').0 }
+    is_other_day = name.starts_with("Day ") and name != "Day 10"
+    if not (is_other_day or shown.contains(", disabled") or name.contains(" cm ")) {
+      names.push(name)
+    }
+  }
+
+  names
+}
+
+// These stay put, and have more to do at each press.
+const repeating: List<Text> = [
+  "Skip a day", "Skip a week", "Turn around", "Undo", "Redo", "Keep going", "Fast",
+]
+
+fn state_of(tab: BrowserTab) -> (Text, Text?) { (tab.screen(), tab.stored(:local, "seahorses")) }
+
+test "a second press on any button changes nothing, unless that button stays put and repeats" {
+  set_time_limit(240s)
+  device = each(Device.desktop, :phone)
+  tab = first_light_after(0, device)
+  tab.set_frame_rate(2)
+  tab.set_reduced_motion(true)
+  var tried = Set<Text>(), faulty = List<Text>()
+  for scene in Scene.all {
+    set_scene(tab, scene)
+    names = controls(tab).filter(name => not tried.has(name))
+    expect not names.is_empty()
+    for name in names {
+      tried.add(name)
+      set_scene(tab, scene)
+      spot = aim(tab, name)
+      press(tab, device, spot)
+      wait(120ms)
+      counts = repeating.has(name) and tab.is_enabled(name)
+      once = state_of(tab)
+      press(tab, device, spot)
+      if (state_of(tab) != once) != counts { faulty.push(name) }
+    }
+  }
+
+  expect faulty == []
 }

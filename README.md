@@ -26,6 +26,13 @@ has been tried only in Chromium.
 - Your tanks are saved in the browser. Undo takes back up to 200 moves or days, until you reload,
   change tanks or play in another tab. **How it works** lists the keys.
 
+## Presses
+
+- **A double-click on a button does only what that button says,** and only to the day or the piece
+  that was chosen. When a press makes a button go, move or stand for another day, a second press on
+  that spot within half a second does nothing, by mouse or by finger. Buttons that stay put, such as
+  **Skip a day** and Undo, count every press.
+
 ## Looking ahead
 
 - **The outlook** is how the remaining days would go if the tank were left as it is. It follows
@@ -140,6 +147,8 @@ These are only tested:
   begins and ends.
 - That using a layout is one step of Undo, leaves the stars alone, keeps within the supplies and
   ends a show, and when its button is disabled.
+- That a second press on a button does nothing more, unless that button stays put. Every button is
+  tried, by mouse and by finger.
 - That a couple are never said to be in step if daily dances would still lose their clutch.
 - All that the page draws and says, including the forecast, the animation and distances in
   centimeters. Each couple's row of the calendar is read back for a whole season in two tanks,
@@ -177,6 +186,10 @@ These are only tested:
   same pieces, placed in another order, can very rarely give another outlook while **Use this
   layout** is disabled. Moving any piece enables it, and it brings back the order too.
 - "All is ready" is said only before the first dawn, as the other hints are.
+- A second press is on the same spot if it's within 24 px of the first. A button has moved once it's
+  no longer under that first press. One whose words change has gone, so a double-click on **Watch
+  the dawn** doesn't stop the show, and one on **Stop watching** doesn't play another day. Keys
+  always count.
 - All tabs show the same tank. One that has missed a save drops its next move, catches up and says
   so. A save that can't be read gives a fresh page, and its text is kept as "seahorses.unread".
 - The page is always dark, as an aquarium's hall is.
@@ -189,7 +202,7 @@ These are only tested:
 | rules/proofs/ | The lemmas about a whole season |
 | show/ | Turns a day into acts and poses, also with no vars or views |
 | story.stet | Puts a day into words |
-| state/ | What's saved, dragging, the outlook, playback and the shortcuts |
+| state/ | What's saved, dragging, double-clicks, the outlook, playback and the shortcuts |
 | drawing/ | The SVG for seahorses, scenery, pieces, forecasts and the calendar's marks |
 | views/ | The page's panels, which app.stet lays out |
 

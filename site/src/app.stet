@@ -6,6 +6,7 @@ import widgets/tooltips
 import ./state/commands
 import ./state/keeper
 import ./state/playback
+import ./state/second_press
 import ./views/aquarium { Aquarium }
 import ./views/calendar { Calendar }
 import ./views/controls { Controls }
@@ -20,7 +21,7 @@ import ./views/toolbar { Toolbar }
 view Page() {
   var shows_help = false
 
-  <div class="page dark" on.keydown={commands.press(event)}>
+  <div class="page dark" on.mount={second_press.listen()} on.keydown={commands.press(event)}>
     <header>
       <hgroup>
         <h1>"The Seahorses’ " <em>"Morning Dance"</em></h1>

@@ -88,6 +88,55 @@ test "a double-click on Remove plants nothing, but a click there a second later 
   expect pieces(tab) == tufts + ["Grass, 88 cm across and 17 cm down"]
 }
 
+test "the spot is dead for just half a second, however often it's pressed" {
+  device = each(Device.desktop, :tablet)
+  tab = first_light_after(8, device)
+  spot = aim(tab, "Go back to this morning")
+  for pause in [0ms, 250ms, 240ms] {
+    wait(pause)
+    press(tab, device, spot)
+    expect date(tab) == "Day 8 of 28"
+  }
+
+  wait(20ms)
+  press(tab, device, aim(tab, "Go back to this morning"))
+  expect date(tab) == "Day 7 of 28"
+}
+
+test "a second press does nothing if it's a little to one side, or is held for a long time" {
+  tab = first_light_after(8, :desktop)
+  spot = aim(tab, "Go back to this morning")
+  press(tab, :desktop, spot)
+  tab.point_at(css("html"), spot.0 + 20.0, spot.1)
+  tab.pointer_down()
+  wait(1s)
+  tab.pointer_up()
+  expect date(tab) == "Day 8 of 28"
+}
+
+test "a key, or a press somewhere else, counts straight after a button has gone" {
+  tab = first_light_after(0, :desktop)
+  before = pieces(tab)
+  press_at(tab, 500, 220)
+  press_twice(tab, :desktop, "Remove")
+  if each(true, false) { tab.click("Undo") } else { tab.press_in("Undo", "enter") }
+  expect pieces(tab) == before
+}
+
+test "a quick press just across the edge of a button that stays put counts" {
+  tab = first_light_after(8, :desktop)
+  (x, y) = aim(tab, "Day 5")
+  half = tab.bounding_box("Day 5").width / 2.0
+  for across in [x + half - 3.0, x + half + 3.0] { press(tab, :desktop, (across, y)) }
+  expect tab.texts(css(".diary h3")) == ["Day 6"]
+}
+
+test "on a phone, a double tap that ends the season doesn't reach the ending's buttons" {
+  tab = first_light_after(27, :phone)
+  press_twice(tab, :phone, each("Skip a day", "Skip a week", "Skip to trouble"))
+  expect date(tab) == "The season is over" and tab.is_visible("On to The Outflow")
+}
+
 // Between them, these show every button that the page has.
 type Scene = arranging | previewing | refused | watching | finished | reading_help
 

@@ -83,7 +83,7 @@ view Date(number: Int) {
 }
 
 view Diary(entry: Entry) {
-  <div class="diary">
+  <div class="diary" data-day={entry.number}>
     <header>
       <h3 id="diary-day" tabindex="-1">"Day {entry.number}"</h3>
       if entry.number < outlook.today {

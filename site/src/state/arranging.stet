@@ -1,5 +1,6 @@
 // Placing, dragging and removing pieces. A drag changes the plan only when it ends.
 import widgets/toasts
+import ../rules/grip { piece_near }
 import ../rules/layout { Kind, Layout, Piece, nearest_spot }
 import ../rules/plan { Refusal, check_free, spare }
 import ../rules/point { Point }
@@ -56,7 +57,9 @@ pub fn let_go() {
 pub fn press(at: Point, pointer: Int, slack: Int) {
   if @grip is not none { return }
   @selected_id = none
-  if piece_near(at, slack) is some(piece) {
+
+  // Grass can be taken by its stem too, unless the keeper is placing something else over it.
+  if piece_near(@layout, at, slack, @tool == :grass) is some(piece) {
     check_free(keeper.season, @layout, piece.id) catch refusal { return explain(refusal) }
     hold(Grip { piece, pointer, offset: (piece.at.x - at.x, piece.at.y - at.y) })
   } else if left_over(@tool) > 0 {
@@ -69,14 +72,6 @@ pub fn press(at: Point, pointer: Int, slack: Int) {
 fn hold(held: Grip) {
   @grip = held
   @selected_id = held.piece.id
-}
-
-// Grass can be taken by its stem too, unless the keeper is placing something else over it.
-fn piece_near(at: Point, slack: Int) -> Piece? {
-  nearest = try @layout.pieces.min_by(piece => piece.at.squared_distance(at))
-  if nearest.at.is_within(slack, at) { return nearest }
-  if @tool != :grass { return none }
-  @layout.of_kind(:grass).first_where(tuft => (tuft.at.x - at.x).abs() <= 16 and at.y > tuft.at.y)
 }
 
 pub fn drag(to: Point, pointer: Int) {

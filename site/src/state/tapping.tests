@@ -1,6 +1,9 @@
 // A tap on a piece selects that piece, and changes nothing in the tank.
+import random
 import test_tabs { BrowserTab, css }
-import ../helpers { Device, open_on, pieces }
+import ../helpers { Device, open_on, pieces, point, press_at }
+import ../rules/layout { Kind, Layout }
+import ../rules/point as place { Point }
 import ../rules/samples { arranged, solution }
 
 with test_tabs
@@ -31,4 +34,68 @@ test "of two currents 2 cm apart, the one that's tapped is turned around" {
     "Current to the right, 50 cm across and 30 cm down",
     "Current to the left, 50 cm across and 32 cm down",
   ]
+}
+
+// A mouse is used where there's no touch screen.
+fn expect_press_to_select(tab: BrowserTab, device: Device, at: Point, id: Int) {
+  saved = tab.stored(:local, "seahorses")
+  if device.has_touch { tap_at(tab, at.x, at.y) } else { press_at(tab, at.x, at.y) }
+  expect tab.attribute(css(".handle.selected"), "id") == "piece-{id}"
+  expect tab.is_focused(css("#piece-{id}"))
+  expect tab.stored(:local, "seahorses") == saved and tab.is_disabled("Undo")
+}
+
+// The pieces are on a grid of 12 mm, so a press within 4 mm of one is nearer to it than to any
+// other.
+test "in any crowd of pieces, a press selects the nearest, and changes nothing" {
+  set_time_limit(120s)
+  device = each(Device.phone, :tablet, :desktop)
+  var rng = random.new(each(0..2))
+  var places = List.filled_by(16, i => Point { x: 480 + 12 * (i % 4), y: 280 + 12 * (i / 4) })
+  rng.shuffle(edit places)
+  var layout = Layout()
+  for at in places[..7] { layout.put(layout.new_piece(Kind.all[rng.below(3)], at)) }
+  tab = open_on(device, :lagoon, layout)
+  for piece in layout.pieces {
+    near = Point { x: piece.at.x + rng.below(9) - 4, y: piece.at.y + rng.below(9) - 4 }
+    expect_press_to_select(tab, device, near, piece.id)
+  }
+}
+
+test "of two stems side by side, a press takes the nearer" {
+  device = each(Device.phone, :desktop)
+  tab = open_on(device, :first_light, arranged([(500, 200), (512, 250)]))
+  expect_press_to_select(tab, device, Point { x: 511, y: 400 }, 2)
+  expect_press_to_select(tab, device, Point { x: 501, y: 400 }, 1)
+}
+
+// Iris sleeps on the second tuft, and the feeder's ring lies over it.
+test "a press on a sleeper's grass selects it, though a drag can't move it" {
+  device = each(Device.phone, :desktop)
+  layout = arranged([(300, 340), (520, 340)], [(520, 325)])
+  tab = open_on(device, :outflow, layout, past: [layout])
+  before = pieces(tab)
+  expect_press_to_select(tab, device, Point { x: 520, y: 340 }, 2)
+  expect tab.texts(css("[data-kind]")).size == 1
+  point(tab, 520, 340)
+  tab.pointer_down()
+  point(tab, 700, 300)
+  expect pieces(tab) == before
+  tab.pointer_up()
+  expect pieces(tab) == before and tab.is_disabled("Undo")
+}
+
+test "a tap on the water doesn't go on to press a button that appears under the finger" {
+  tab = open_on(:tablet, :first_light, arranged([], [(500, 220)]))
+  tap_at(tab, 500, 220)
+  (button, tank) = (tab.bounding_box("Remove"), tab.bounding_box(css("#tank")))
+  tab.press("escape")
+  scale = 1000.0 / tank.width
+  tab.finger_down(
+    css("#tank"),
+    scale * (button.x + 20.0 - tank.x),
+    scale * (button.y + 15.0 - tank.y),
+  )
+  tab.finger_up()
+  expect pieces(tab).size == 2 and tab.is_visible("Remove")
 }

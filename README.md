@@ -32,6 +32,9 @@ has been tried only in Chromium.
   that was chosen. When a press makes a button go, move or stand for another day, a second press on
   that spot within half a second does nothing, by mouse or by finger. Buttons that stay put, such as
   **Skip a day** and Undo, count every press.
+- **A tap on a piece selects that piece, and changes nothing in the tank.** It's the piece nearest
+  the finger, whichever was placed first, and it stays selected when the finger lifts. A sleeper's
+  grass can be selected too. During a show, a press on the tank only ends the show.
 
 ## Looking ahead
 
@@ -130,6 +133,9 @@ These are proved elsewhere in site/src/rules.
 - **Using a played day's layout** gives just the pieces that were in the tank then, and keeps every
   played day's layout, so no day passes and the days and the score are the same. It's refused
   exactly when it would leave a sleeper in open water, and then it changes nothing.
+- **A press takes the nearest piece,** if any is close enough. Otherwise it takes the nearest stem
+  that it's on, if stems can be taken, or else nothing. Turning the finger's pixels into a place in
+  the tank, and keeping that piece selected, are only tested.
 
 **Where the proofs stop.** They cover what the rules work out, and not what the page shows or does
 with a press. They don't rule out a panic: sums and ranges that the compiler couldn't prove safe are
@@ -198,7 +204,7 @@ These are only tested:
 
 | In site/src | |
 |-|-|
-| rules/ | The water, swimming, breeding, a day, a season and its trouble, with no vars or views |
+| rules/ | The water, swimming, breeding, a day, a season and its trouble, and a press's grip, with no vars or views |
 | rules/proofs/ | The lemmas about a whole season |
 | show/ | Turns a day into acts and poses, also with no vars or views |
 | story.stet | Puts a day into words |

@@ -31,5 +31,7 @@ pub fn piece_near(layout: Layout, at: Point, slack: Int, takes_stems: Bool) -> P
   nearest = try layout.pieces.min_by(piece => piece.at.squared_distance(at))
   if nearest.at.is_within(slack, at) { return nearest }
   if not takes_stems { return none }
-  layout.of_kind(:grass).first_where(tuft => (tuft.at.x - at.x).abs() <= stem_slack and at.y > tuft.at.y)
+  above = layout.of_kind(:grass).filter(it => it.at.y < at.y)
+  tuft = try above.min_by(it => ((it.at.x - at.x).abs(), at.y - it.at.y))
+  if (tuft.at.x - at.x).abs() <= stem_slack { tuft } else { none }
 }

@@ -6,8 +6,9 @@ import ../rules/plan { Refusal, check_free, spare }
 import ../rules/point { Point }
 import ./keeper
 
-// A piece under a pointer, with how far the piece is from the place where it was grasped.
-data Grip { piece: Piece, pointer: Int, offset: (Int, Int) = (0, 0) }
+// A piece under a pointer, with how far the piece is from the place where it was grasped. A
+// sleeper's grass is pinned, so it can be selected but not dragged.
+data Grip { piece: Piece, pointer: Int, offset: (Int, Int) = (0, 0), is_pinned: Bool = false }
 
 // This is the kind of piece that a press on open water places.
 pub var tool = Kind.grass
@@ -60,7 +61,11 @@ pub fn press(at: Point, pointer: Int, slack: Int) {
 
   // Grass can be taken by its stem too, unless the keeper is placing something else over it.
   if piece_near(@layout, at, slack, @tool == :grass) is some(piece) {
-    check_free(keeper.season, @layout, piece.id) catch refusal { return explain(refusal) }
+    check_free(keeper.season, @layout, piece.id) catch refusal {
+      hold(Grip { piece, pointer, is_pinned: true })
+      return explain(refusal)
+    }
+
     hold(Grip { piece, pointer, offset: (piece.at.x - at.x, piece.at.y - at.y) })
   } else if left_over(@tool) > 0 {
     hold(Grip { piece: @layout.new_piece(@tool, nearest_spot(at.x, at.y)), pointer })
@@ -75,7 +80,7 @@ fn hold(held: Grip) {
 }
 
 pub fn drag(to: Point, pointer: Int) {
-  if edit @grip is some(held) and held.pointer == pointer {
+  if edit @grip is some(held) and held.pointer == pointer and not held.is_pinned {
     held.piece.at = nearest_spot(to.x + held.offset.0, to.y + held.offset.1)
   }
 }
@@ -83,7 +88,7 @@ pub fn drag(to: Point, pointer: Int) {
 pub fn release(pointer: Int) {
   held = @grip else return
   if held.pointer != pointer { return }
-  put(held.piece)
+  if not held.is_pinned { put(held.piece) }
   @grip = none
   Window.focus("piece-{held.piece.id}")
 }

@@ -18,6 +18,8 @@ pub view Aquarium() {
   live tide = playback.entry?.habitat.water.tide else outlook.forecast?.habitat.water.tide else 0
   live heads = cast.at_rest(outlook.couples).map(one => one.pose.head())
 
+  // Unless touchend is prevented, the browser follows a tap with a click on whatever it thinks was
+  // meant. That may be a neighbor's ring, or a button that has only just appeared.
   <svg
     id="tank"
     class.dragging={arranging.is_dragging}
@@ -30,6 +32,7 @@ pub view Aquarium() {
     on.pointermove={arranging.drag(place_of(event), event.id)}
     on.pointerup={arranging.release(event.id)}
     on.pointercancel={arranging.let_go()}
+    on.touchend={event.prevent_default()}
     on.keydown.enter={if event.target_is_self { arranging.place_in_open_water() }}
   >
     <scenery.Paints/>

@@ -1,7 +1,7 @@
 // A tap on a piece selects that piece, and changes nothing in the tank.
 import random
 import test_tabs { BrowserTab, css }
-import ../helpers { Device, open_on, pieces, point, press_at }
+import ../helpers { Device, open_on, outlook_of, pieces, point, press_at }
 import ../rules/layout { Kind, Layout }
 import ../rules/point as place { Point }
 import ../rules/samples { arranged, solution }
@@ -98,4 +98,30 @@ test "a tap on the water doesn't go on to press a button that appears under the 
   )
   tab.finger_up()
   expect pieces(tab).size == 2 and tab.is_visible("Remove")
+}
+
+// Lands on a place in the tank, slides to each of `slips` in turn, which are in pixels from there,
+// and lifts.
+fn touch(tab: BrowserTab, x: Int, y: Int, slips: [(F64, F64)]) {
+  scale = 1000.0 / tab.bounding_box(css("#tank")).width
+  tab.finger_down(css("#tank"), F64(x), F64(y))
+  for (right, down) in slips {
+    tab.finger_move(css("#tank"), F64(x) + scale * right, F64(y) + scale * down)
+  }
+
+  tab.finger_up()
+}
+
+fn selected_place(tab: BrowserTab) -> Text? { tab.attribute(css(".handle.selected"), "transform") }
+
+test "a tap that slips leaves its tuft alone, but a drag that comes back moves it a little" {
+  tab = open_on(:phone, :first_light, solution(:first_light))
+  touch(tab, 680, 320, [(-4.0, 0.0)])
+  expect selected_place(tab) == "translate(680 320)" and tab.is_disabled("Undo")
+  expect outlook_of(tab)[0] == "Outlook: 300 young and 3 stars"
+  touch(tab, 680, 320, [(-30.0, 0.0), (-4.0, 0.0)])
+  expect selected_place(tab) == "translate(669 320)"
+  expect outlook_of(tab)[0] == "Outlook: 43 young and no stars"
+  tab.tap("Undo")
+  expect selected_place(tab) == "translate(680 320)" and tab.is_disabled("Undo")
 }

@@ -125,3 +125,46 @@ test "a tap that slips leaves its tuft alone, but a drag that comes back moves i
   tab.tap("Undo")
   expect selected_place(tab) == "translate(680 320)" and tab.is_disabled("Undo")
 }
+
+// The stops are in whole pixels. The first few paths are chosen for being at the limit.
+fn paths(seed: Int) -> List<List<(F64, F64)>> {
+  var rng = random.new(seed)
+  var all: List<List<(F64, F64)>> = [
+    [(8.0, 0.0), (0.0, 8.0), (-8.0, 0.0)],
+    [(0.0, -9.0), (0.0, -2.0)],
+    [(6.0, 6.0)],
+    [(5.0, -6.0)],
+  ]
+  for _ in 0..6 {
+    all.push(List.filled_by(3, _ => (F64(rng.below(17) - 8), F64(rng.below(17) - 8))))
+  }
+
+  all
+}
+
+test "along any path, a finger drags just if it ever gets more than 8 px from where it landed" {
+  set_time_limit(120s)
+  device = each(Device.phone, :tablet)
+  has_tuft = each(true, false)
+  tab = open_on(device, :first_light, arranged(if has_tuft { [(500, 300)] } else { [] }))
+  tab.set_reduced_motion(true)
+  scale = 1000.0 / tab.bounding_box(css("#tank")).width
+  for path in paths(device.width) {
+    touch(tab, 500, 300, path)
+    is_tap = path.all(((right, down)) => right * right + down * down <= 64.0)
+    (right, down) = if is_tap { (0.0, 0.0) } else { path[path.size - 1] }
+    place = "translate({(500.0 + scale * right).round()} {(300.0 + scale * down).round()})"
+    expect (path, selected_place(tab)) == (path, some(place))
+    expect tab.is_disabled("Undo") == (has_tuft and place == "translate(500 300)")
+    tab.press("ctrl+z")
+  }
+}
+
+test "a mouse drags a piece however little it moves, even where there's a touch screen" {
+  tab = open_on(:tablet, :first_light, arranged([(500, 300)]))
+  point(tab, 500, 300)
+  tab.pointer_down()
+  point(tab, 503, 300)
+  tab.pointer_up()
+  expect selected_place(tab) == "translate(503 300)"
+}

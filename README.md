@@ -35,6 +35,9 @@ has been tried only in Chromium.
 - **A tap on a piece selects that piece, and changes nothing in the tank.** It's the piece nearest
   the finger, whichever was placed first, and it stays selected when the finger lifts. A sleeper's
   grass can be selected too. During a show, a press on the tank only ends the show.
+- **A finger that stays within 8 px of where it landed is tapping.** It leaves a piece exactly where
+  it was, with nothing to undo, and on open water it places one where it landed. Once it has gone
+  further it's dragging, even if it comes back. A mouse or a pen drags from its first move.
 
 ## Looking ahead
 
@@ -155,6 +158,7 @@ These are only tested:
   ends a show, and when its button is disabled.
 - That a second press on a button does nothing more, unless that button stays put. Every button is
   tried, by mouse and by finger.
+- Where a tap ends and a drag begins.
 - That a couple are never said to be in step if daily dances would still lose their clutch.
 - All that the page draws and says, including the forecast, the animation and distances in
   centimeters. Each couple's row of the calendar is read back for a whole season in two tanks,

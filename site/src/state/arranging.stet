@@ -6,9 +6,17 @@ import ../rules/plan { Refusal, check_free, spare }
 import ../rules/point { Point }
 import ./keeper
 
-// A piece under a pointer, with how far the piece is from the place where it was grasped. A
-// sleeper's grass is pinned, so it can be selected but not dragged.
-data Grip { piece: Piece, pointer: Int, offset: (Int, Int) = (0, 0), is_pinned: Bool = false }
+// A finger is tapping for as long as it stays within this many pixels of where it landed.
+const tap_range = 8.0
+
+// A pointer's place, in the tank's millimeters and in the window's pixels.
+pub data Pointer { id: Int, is_finger: Bool, at: Point, pixel: (F64, F64) }
+
+// A sleeper's grass is pinned, so it can be selected but not dragged.
+type Motion = tapping(landed: (F64, F64)) | dragging | pinned
+
+// A piece under a pointer, with how far the piece is from the place where it was grasped.
+data Grip { piece: Piece, pointer: Int, offset: (Int, Int) = (0, 0), motion: Motion }
 
 // This is the kind of piece that a press on open water places.
 pub var tool = Kind.grass
@@ -55,20 +63,24 @@ pub fn let_go() {
 }
 
 // Takes hold of the piece within `slack` of the pointer, or else of a new one.
-pub fn press(at: Point, pointer: Int, slack: Int) {
+pub fn press(pointer: Pointer, slack: Int) {
   if @grip is not none { return }
   @selected_id = none
+  at = pointer.at
+  motion: Motion = if pointer.is_finger { :tapping(pointer.pixel) } else { :dragging }
 
   // Grass can be taken by its stem too, unless the keeper is placing something else over it.
   if piece_near(@layout, at, slack, @tool == :grass) is some(piece) {
     check_free(keeper.season, @layout, piece.id) catch refusal {
-      hold(Grip { piece, pointer, is_pinned: true })
+      hold(Grip { piece, pointer: pointer.id, motion: :pinned })
       return explain(refusal)
     }
 
-    hold(Grip { piece, pointer, offset: (piece.at.x - at.x, piece.at.y - at.y) })
+    offset = (piece.at.x - at.x, piece.at.y - at.y)
+    hold(Grip { piece, pointer: pointer.id, offset, motion })
   } else if left_over(@tool) > 0 {
-    hold(Grip { piece: @layout.new_piece(@tool, nearest_spot(at.x, at.y)), pointer })
+    piece = @layout.new_piece(@tool, nearest_spot(at.x, at.y))
+    hold(Grip { piece, pointer: pointer.id, motion })
   } else {
     explain(:none_left(@tool))
   }
@@ -79,16 +91,27 @@ fn hold(held: Grip) {
   @selected_id = held.piece.id
 }
 
-pub fn drag(to: Point, pointer: Int) {
-  if edit @grip is some(held) and held.pointer == pointer and not held.is_pinned {
-    held.piece.at = nearest_spot(to.x + held.offset.0, to.y + held.offset.1)
+pub fn drag(pointer: Pointer) {
+  if edit @grip is some(held) and held.pointer == pointer.id {
+    if held.motion is :tapping(landed) and has_strayed(landed, pointer.pixel) {
+      held.motion = :dragging
+    }
+
+    if held.motion == :dragging {
+      held.piece.at = nearest_spot(pointer.at.x + held.offset.0, pointer.at.y + held.offset.1)
+    }
   }
+}
+
+// A browser's pixels aren't exact, so without rounding a slip of just 8 could come out as more.
+fn has_strayed(from: (F64, F64), to: (F64, F64)) -> Bool {
+  (to.0 - from.0).hypot(to.1 - from.1).round_to(2) > tap_range
 }
 
 pub fn release(pointer: Int) {
   held = @grip else return
   if held.pointer != pointer { return }
-  if not held.is_pinned { put(held.piece) }
+  if held.motion != :pinned { put(held.piece) }
   @grip = none
   Window.focus("piece-{held.piece.id}")
 }

@@ -7,7 +7,7 @@ import ../rules/layout { Layout, Piece }
 import ../rules/point { Point, tank_height, tank_width }
 import ../rules/tanks { outflows }
 import ../show/cast
-import ../state/arranging
+import ../state/arranging { Pointer }
 import ../state/keeper
 import ../state/outlook
 import ../state/playback
@@ -29,7 +29,7 @@ pub view Aquarium() {
     aria-label="The tank. Press Enter to place a piece."
     tabindex="0"
     on.pointerdown={press(event)}
-    on.pointermove={arranging.drag(place_of(event), event.id)}
+    on.pointermove={arranging.drag(pointer_of(event))}
     on.pointerup={arranging.release(event.id)}
     on.pointercancel={arranging.let_go()}
     on.touchend={event.prevent_default()}
@@ -59,7 +59,12 @@ pub view Aquarium() {
 fn press(event: PointerEvent) {
   if event.button != 0 { return }
   if playback.entry is not none { return playback.stop() }
-  arranging.press(place_of(event), event.id, slack(event))
+  arranging.press(pointer_of(event), slack(event))
+}
+
+fn pointer_of(event: PointerEvent) -> Pointer {
+  pixel = (event.client_x, event.client_y)
+  Pointer { id: event.id, is_finger: event.touch, at: place_of(event), pixel }
 }
 
 // An event is in pixels, and the tank may be drawn at any size.

@@ -55,6 +55,8 @@ pub table Device | width: Int | height: Int | has_touch: Bool {
   narrow_window  | 390        | 844         | false
   phone          | 390        | 844         | true
   tablet         | 820        | 1180        | true
+  sideways_phone | 844 | 390 | true
+  small_sideways_phone | 667 | 375 | true
 }
 
 pub fn open_on(device: Device, tank: Tank, layout: Layout, past: List<Layout> = []) -> BrowserTab {

@@ -1,0 +1,45 @@
+// The page on a phone that's held on its side.
+import test_tabs { BrowserTab, css }
+import ./helpers { Device, open_on, pieces }
+import ./rules/samples { solution }
+
+with test_tabs
+
+const essentials = ["#tank", "#tool-grass", "#tool-current", "#tool-feeder", ".watch"]
+
+// Scrolls the highest of these to the top of the window, and expects them all to be inside it.
+fn expect_to_fit(tab: BrowserTab, width: Int, height: Int, selectors: [Str]) {
+  selector = css(selectors.join(", "))
+  top = tab.bounding_boxes(selector).min_by(box => box.y.to_int_clamped()) else panic("it's drawn")
+  tab.scroll_by(css("#tool-grass"), 0.0, top.y.floor())
+  for box in tab.bounding_boxes(selector) {
+    expect 0.0 <= box.x and box.x + box.width <= F64(width)
+    expect 0.0 <= box.y and box.y + box.height <= F64(height)
+  }
+
+  tank = tab.bounding_box(css("#tank"))
+  expect tank.width >= 370.0 and max(tank.x, F64(width) - tank.x - tank.width) >= 44.0
+  expect not tab.overflows_horizontally(css("html"))
+}
+
+test "the tank, its tools and Watch the dawn are in sight together, and a tuft can be tapped" {
+  device = each(Device.sideways_phone, :small_sideways_phone)
+  tab = open_on(device, :first_light, solution(:first_light))
+  expect_to_fit(tab, device.width, device.height, essentials)
+  tab.finger_down(css("#tank"), 680.0, 320.0)
+  tab.finger_up()
+  expect tab.name_of(css(".handle.selected")) == "Grass, 68 cm across and 32 cm down"
+}
+
+test "a swipe beside the tank scrolls the page, and plants nothing" {
+  device = each(Device.sideways_phone, :small_sideways_phone)
+  tab = open_on(device, :first_light, solution(:first_light))
+  expect_to_fit(tab, device.width, device.height, essentials)
+  (tank, page) = (tab.bounding_box(css("#tank")), tab.bounding_box(css("html")))
+  (x, y) = (tank.x + tank.width + each(4.0, 43.0), tank.y + 150.0 - page.y)
+  tab.finger_down(css("html"), x, y)
+  tab.finger_move(css("html"), x, y - 100.0)
+  tab.finger_up()
+  expect tab.bounding_box(css("#tank")).y < tank.y - 50.0
+  expect pieces(tab).size == 4 and tab.is_disabled("Undo")
+}

@@ -1,7 +1,7 @@
 // The page on a phone that's held on its side.
 import test_tabs { BrowserTab, css }
 import ./helpers { Device, open_on, pieces }
-import ./rules/samples { solution }
+import ./rules/samples { arranged, solution }
 
 with test_tabs
 
@@ -42,4 +42,27 @@ test "a swipe beside the tank scrolls the page, and plants nothing" {
   tab.finger_up()
   expect tab.bounding_box(css("#tank")).y < tank.y - 50.0
   expect pieces(tab).size == 4 and tab.is_disabled("Undo")
+}
+
+// These are phones old and new, with and without the browser's bars.
+const windows = [(568, 320), (640, 304), (667, 331), (760, 360), (844, 340), (932, 430)]
+
+test "on any phone and whatever is going on, it all fits, and nothing shifts under a finger" {
+  set_time_limit(120s)
+  (width, height) = windows[each(0..windows.size)]
+  tab = open_on(:sideways_phone, :spring_tides, arranged([], [], [(500, 300)]))
+  tab.resize(width, height)
+  tab.set_reduced_motion(true)
+  controls = essentials[..] + [".toolbar button", ".controls button"]
+  expect_to_fit(tab, width, height, controls)
+  fixed = css("#tank, .tool, .toolbar .icon, .controls button")
+  before = tab.bounding_boxes(fixed)
+  steps = [css("#piece-1"), "Day 20", "Watch the dawn"] + List.filled(4, Text("Skip a week"))
+  for step in steps {
+    tab.press_in(step, "enter")
+    expect_to_fit(tab, width, height, controls)
+    expect (step, tab.bounding_boxes(fixed)) == (step, before)
+  }
+
+  expect tab.is_visible("Try again")
 }

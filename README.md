@@ -38,6 +38,10 @@ has been tried only in Chromium.
 - **A finger that stays within 8 px of where it landed is tapping.** It leaves a piece exactly where
   it was, with nothing to undo, and on open water it places one where it landed. Once it has gone
   further it's dragging, even if it comes back. A mouse or a pen drags from its first move.
+- **On a phone that's on its side,** the tools are above the tank and the buttons that pass time are
+  beside it, so that they can all be in sight together. The tank is at least 370 px wide, and a
+  swipe on those buttons scrolls the page. Any window that's at most 500 px high and at least 560
+  wide is laid out like this.
 
 ## Looking ahead
 
@@ -158,7 +162,8 @@ These are only tested:
   ends a show, and when its button is disabled.
 - That a second press on a button does nothing more, unless that button stays put. Every button is
   tried, by mouse and by finger.
-- Where a tap ends and a drag begins.
+- Where a tap ends and a drag begins, and that the tank fits a phone on its side. Touch is emulated
+  in those tests, and no real phone has been tried.
 - That a couple are never said to be in step if daily dances would still lose their clutch.
 - All that the page draws and says, including the forecast, the animation and distances in
   centimeters. Each couple's row of the calendar is read back for a whole season in two tanks,

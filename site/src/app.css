@@ -35,3 +35,16 @@ hgroup p { margin: 0; color: var(--mist); font-size: 0.9rem }
   header :global([role="tablist"]) { justify-content: space-between; gap: 8px }
   header :global([role="tab"]) { font-size: 0.88rem }
 }
+
+/* On a phone that's on its side, the tank is no taller than the window, less the tools and a line
+   of words. The controls go beside it, where a swipe scrolls. Each part has rules for this too. */
+@media (min-width: 560px) and (height <= 500px) {
+  .stage {
+    display: grid;
+    grid-template:
+      "tools tools" auto
+      "tank controls" auto
+      "words controls" 1fr
+      / minmax(370px, calc(2 * (100svh - 96px))) minmax(clamp(168px, 30vw, 200px), 1fr);
+  }
+}

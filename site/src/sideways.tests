@@ -36,12 +36,15 @@ test "a swipe beside the tank scrolls the page, and plants nothing" {
   tab = open_on(device, :first_light, solution(:first_light))
   expect_to_fit(tab, device.width, device.height, essentials)
   (tank, page) = (tab.bounding_box(css("#tank")), tab.bounding_box(css("html")))
-  (x, y) = (tank.x + tank.width + each(4.0, 43.0), tank.y + 150.0 - page.y)
+  gap = each(4.0, 10.0, 54.0)
+  (x, y) = (tank.x + tank.width + gap, tank.y + 150.0 - page.y)
   tab.finger_down(css("html"), x, y)
   tab.finger_move(css("html"), x, y - 100.0)
   tab.finger_up()
-  expect tab.bounding_box(css("#tank")).y < tank.y - 50.0
   expect pieces(tab).size == 4 and tab.is_disabled("Undo")
+
+  // Chromium doesn't scroll for a finger that's near enough to overlap the tank.
+  if gap >= 10.0 { expect tab.bounding_box(css("#tank")).y < tank.y - 50.0 }
 }
 
 // These are phones old and new, with and without the browser's bars.

@@ -37,7 +37,7 @@
 .meeting { fill: none; stroke: var(--gold); stroke-width: 2.5 }
 
 /* The tank is drawn small on a phone, so its lines have to be thicker. */
-@media (max-width: 600px) {
+@media (max-width: 600px), (max-height: 400px) {
   .route { stroke-width: 6; stroke-dasharray: 0 14 }
   .reach { stroke-width: 3 }
   .to-food, .to-home { stroke-width: 4 }

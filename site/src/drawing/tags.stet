@@ -20,7 +20,8 @@ pub view Tags(day: Day, heads: [Vector]) {
 
   task fit_window {
     loop {
-      @scale = if Window.matches_media("(max-width: 600px)") { phone_scale } else { 1.0 }
+      is_phone = Window.matches_media("(max-width: 600px), (max-height: 400px)")
+      @scale = if is_phone { phone_scale } else { 1.0 }
       await Window.wait_for(["resize"])
     }
   }

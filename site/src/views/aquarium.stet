@@ -58,6 +58,9 @@ pub view Aquarium() {
 // During a show, a press only ends the show, since the pieces in sight may be an earlier day's.
 fn press(event: PointerEvent) {
   if event.button != 0 { return }
+
+  // A browser also gives the tank a finger that lands just beside it, as the start of a swipe may.
+  if not (0.0 <= event.x <= event.width and 0.0 <= event.y <= event.height) { return }
   if playback.entry is not none { return playback.stop() }
   arranging.press(pointer_of(event), slack(event))
 }

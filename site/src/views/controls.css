@@ -19,3 +19,22 @@ button:not(.primary, .ghost) { border: 1px solid #35566f }
   button:not(.icon) { flex-grow: 1 }
   .options { margin: 0 }
 }
+
+/* On a phone that's on its side, they're in a column beside the tank. */
+@media (min-width: 560px) and (height <= 500px) {
+  .controls {
+    grid-area: controls;
+    display: grid;
+    place-content: start stretch;
+    padding: 0 6px 8px 10px;
+    white-space: nowrap;
+  }
+
+  .date { min-width: 0; min-height: 2.4rem }
+  .date h2 { font-size: 1.1rem }
+  .options { justify-content: space-between; gap: 0; margin: 0 }
+  .options label { gap: 4px }
+  .buttons { gap: 4px }
+  .buttons button:not(.icon) { flex-grow: 1; padding-inline: 2px; font-size: 0.85rem }
+  .watch { flex-basis: 100% }
+}

@@ -11,7 +11,7 @@
 h2 { font-size: 1.7rem }
 .summary, .losses { margin-bottom: 6px; color: var(--mist) }
 
-@media (min-width: 760px) {
+@media (min-width: 760px) and (height > 500px) {
   .ending {
     position: absolute;
     top: 16%;
@@ -22,3 +22,5 @@ h2 { font-size: 1.7rem }
     background: rgb(6 24 38 / 0.9);
   }
 }
+
+@media (min-width: 560px) and (height <= 500px) { .ending { grid-area: words } }

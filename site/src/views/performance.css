@@ -13,7 +13,7 @@
 .preview .caption { color: var(--gold); text-wrap: balance }
 .preview button { flex: none; border: 1px solid var(--gold); pointer-events: auto }
 
-@media (min-width: 760px) {
+@media (min-width: 760px) and (height > 500px) {
   .banner { position: absolute; inset: 50px 0 auto; min-height: 0; pointer-events: none }
   .preview { padding-top: 4px }
 
@@ -22,6 +22,8 @@
     text-shadow: 0 1px 3px rgb(6 24 38 / 0.9), 0 0 18px rgb(6 24 38 / 0.8);
   }
 }
+
+@media (min-width: 560px) and (height <= 500px) { .banner { grid-area: words; align-self: start } }
 
 @media (prefers-reduced-motion: no-preference) {
   .camera { transform: var(--view); transition: transform 1.1s ease-in-out }

@@ -20,7 +20,14 @@
 }
 
 /* Where there's room, the tools float in the top of the water, which is above any perch. */
-@media (min-width: 760px) {
+@media (min-width: 760px) and (height > 500px) {
   .toolbar { position: absolute; inset: 0 0 auto; pointer-events: none }
   .group { pointer-events: auto }
+}
+
+/* A phone on its side has room for just one row. */
+@media (min-width: 560px) and (height <= 500px) {
+  .toolbar { grid-area: tools; flex-wrap: nowrap; gap: 0; padding: 2px 4px }
+  .group { flex-basis: auto; background: none }
+  .group button:not(.icon) { gap: 4px; padding-inline: clamp(3px, 6vw - 31px, 10px) }
 }

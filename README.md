@@ -80,7 +80,8 @@ Three things must always hold:
 - It's disabled while the tank has the same pieces in the same places, with its currents facing the
   same ways, in whatever order they were placed.
 - **It's refused if it would leave a sleeper in open water,** as any other move is, even in a
-  finished season. The page then names the sleeper, and nothing changes.
+  finished season. Nothing changes. The page names the sleeper, and says that going back to that
+  morning gets the layout, but gives up the days since.
 
 Two things must always hold:
 

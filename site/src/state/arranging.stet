@@ -147,6 +147,7 @@ pub fn use_layout(day: Int) {
   is_done = keeper.revise(plan => plan.use_layout(keeper.season, day)) catch :in_use(name) {
     return toasts.show(
       "{name} is sleeping on grass that wasn't there on day {day}, so that layout can't be used now."
+        + " Go back to that morning to get it, which gives up the days since."
     )
   }
 

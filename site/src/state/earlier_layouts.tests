@@ -179,6 +179,7 @@ test "a layout that would leave a sleeper in open water is refused, and he's nam
   use_layout_of(tab, 1)
   expect tab.is_visible(
     "Finn is sleeping on grass that wasn't there on day 1, so that layout can't be used now."
+      + " Go back to that morning to get it, which gives up the days since."
   )
 
   expect not tab.is_visible("The tank is arranged as it was on day 1.")
@@ -194,7 +195,27 @@ test "a sleeper holds her grass in a finished season too" {
   expect tab.is_visible("The season is over") and pieces(tab).size == 2
   expect tab.is_visible(
     "Iris is sleeping on grass that wasn't there on day 1, so that layout can't be used now."
+      + " Go back to that morning to get it, which gives up the days since."
   )
+}
+
+test "after a bad season, the refusal's way round does bring the good layout back" {
+  tab = open_tank(:spring_tides, solution(:spring_tides))
+  skip_days(tab, 1)
+  nudge(tab, 1, "shift+left")
+  for _ in 0..4 { tab.click("Skip a week") }
+  expect tab.texts(css(".young b")) == ["171"]
+  saved = tab.stored(:local, "seahorses")
+  use_layout_of(tab, 1)
+  expect tab.stored(:local, "seahorses") == saved
+  expect tab.is_visible(
+    "Finn is sleeping on grass that wasn't there on day 1, so that layout can't be used now."
+      + " Go back to that morning to get it, which gives up the days since."
+  )
+
+  tab.click("Go back to this morning")
+  expect tab.is_visible("Day 1 of 28") and pieces(tab)[0] == "Grass, 66 cm across and 31 cm down"
+  expect prospect(tab) == "Outlook: 600 young and 3 stars"
 }
 
 test "a layout can be used and undone by keyboard, and the focus stays in the diary" {

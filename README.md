@@ -179,6 +179,12 @@ These are only tested:
   the tanks also changes the seasons that people have saved.
 - **A save with more pieces than the tank supplies still plays,** and can earn stars.
 - **Starting again and going back don't ask first.**
+- **A sleeper holds back a layout in a finished season too.**
+- **Of two perches or feeders that are exactly as near, a seahorse takes the one placed first.** So
+  the same pieces, placed in another order, can very rarely give another outlook while **Use this
+  layout** is disabled. Moving any piece enables it, and it brings back the order too.
+- **The cards of couples who aren't followed stay brief,** so they don't warn of lost eggs.
+- **A tag may cover a feeder.**
 
 ## What was decided where the brief is silent
 
@@ -198,9 +204,6 @@ These are only tested:
   the background as they are today.
 - A sleeper holds back a whole layout, since keeping just its tuft would give a tank that was never
   played, and might take more grass than there is. **Go back to this morning** still works then.
-- Of two perches or feeders that are exactly as near, a seahorse takes the one placed first. So the
-  same pieces, placed in another order, can very rarely give another outlook while **Use this
-  layout** is disabled. Moving any piece enables it, and it brings back the order too.
 - "All is ready" is said only before the first dawn, as the other hints are.
 - A second press is on the same spot if it's within 24 px of the first. A button has moved once it's
   no longer under that first press. One whose words change has gone, so a double-click on **Watch

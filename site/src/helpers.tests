@@ -50,13 +50,13 @@ pub fn places(tab: BrowserTab) -> List<Text> {
 }
 
 // The window and the pointer that the page is used with.
-pub table Device | width: Int | height: Int | has_touch: Bool {
-  desktop        | 1400       | 1000        | false
-  narrow_window  | 390        | 844         | false
-  phone          | 390        | 844         | true
-  tablet         | 820        | 1180        | true
-  sideways_phone | 844 | 390 | true
-  small_sideways_phone | 667 | 375 | true
+pub table Device       | width: Int | height: Int | has_touch: Bool {
+  desktop              | 1400       | 1000        | false
+  narrow_window        | 390        | 844         | false
+  phone                | 390        | 844         | true
+  tablet               | 820        | 1180        | true
+  sideways_phone       | 844        | 390         | true
+  small_sideways_phone | 667        | 375         | true
 }
 
 pub fn open_on(device: Device, tank: Tank, layout: Layout, past: List<Layout> = []) -> BrowserTab {

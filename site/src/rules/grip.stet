@@ -17,13 +17,16 @@ pub fn piece_near(layout: Layout, at: Point, slack: Int, takes_stems: Bool) -> P
   claim (result is not none) == (has_piece or has_stem)
   claim if result is some(found) { layout.pieces.has(found) }
   claim if has_piece and result is some(found) {
-    every other in layout.pieces { found.at.squared_distance(at) <= other.at.squared_distance(at) }
+    every other in layout.pieces {
+      found.at.squared_distance(at) <= other.at.squared_distance(at)
+    }
   }
 
   claim if not has_piece and result is some(found) {
     is_on_stem(at, found) and every other in layout.pieces {
       if is_on_stem(at, other) {
-        ((found.at.x - at.x).abs(), at.y - found.at.y) <= ((other.at.x - at.x).abs(), at.y - other.at.y)
+        ((found.at.x - at.x).abs(), at.y - found.at.y)
+          <= ((other.at.x - at.x).abs(), at.y - other.at.y)
       }
     }
   }

@@ -141,9 +141,9 @@ These are proved elsewhere in site/src/rules.
 - **Using a played day's layout** gives just the pieces that were in the tank then, and keeps every
   played day's layout, so no day passes and the days and the score are the same. It's refused
   exactly when it would leave a sleeper in open water, and then it changes nothing.
-- **A press takes the nearest piece,** if any is close enough. Otherwise it takes the nearest stem
-  that it's on, if stems can be taken, or else nothing. Turning the finger's pixels into a place in
-  the tank, and keeping that piece selected, are only tested.
+- **The piece found for a press is the nearest,** if any is close enough. Otherwise it's the nearest
+  stem under the press, when stems can be taken, or else none. Working out where the press was, and
+  selecting that piece, are only tested.
 
 **Where the proofs stop.** They cover what the rules work out, and not what the page shows or does
 with a press. They don't rule out a panic: sums and ranges that the compiler couldn't prove safe are
@@ -161,8 +161,8 @@ These are only tested:
   begins and ends.
 - That using a layout is one step of Undo, leaves the stars alone, keeps within the supplies and
   ends a show, and when its button is disabled.
-- That a second press on a button does nothing more, unless that button stays put. Every button is
-  tried, by mouse and by finger.
+- That a second press on a button does nothing more, unless that button stays put. Each kind of
+  button is tried, by mouse and by finger.
 - Where a tap ends and a drag begins, and that the tank fits a phone on its side. Touch is emulated
   in those tests, and no real phone has been tried.
 - That a couple are never said to be in step if daily dances would still lose their clutch.
@@ -217,7 +217,7 @@ These are only tested:
 
 | In site/src | |
 |-|-|
-| rules/ | The water, swimming, breeding, a day, a season and its trouble, and a press's grip, with no vars or views |
+| rules/ | The water, swimming, breeding, a day, a season, its trouble and the piece under a press, with no vars or views |
 | rules/proofs/ | The lemmas about a whole season |
 | show/ | Turns a day into acts and poses, also with no vars or views |
 | story.stet | Puts a day into words |

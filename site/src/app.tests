@@ -1,6 +1,6 @@
 import page { Rect }
 import test_tabs { BrowserTab, css, open_tab }
-import ./helpers { open_tank, pieces, point, press_at }
+import ./helpers { open_tank, pieces, play_out, point, press_at, skip_weeks }
 import ./rules/samples { almost, arranged, eventful, solution }
 
 with test_tabs
@@ -83,7 +83,7 @@ test "days pass until the season is over, and starting again keeps the tank and 
   expect tab.is_visible("Day 2 of 28") and tab.is_visible("Tide: 1.8 cm to the right")
   tab.click("Skip a week")
   expect tab.is_visible("Day 9 of 28") and tab.is_visible("Tide: 1.8 cm to the left")
-  for _ in 0..3 { tab.click("Skip a week") }
+  skip_weeks(tab, 3)
   expect tab.is_visible("The season is over") and tab.is_disabled("Skip a day")
   tab.click("Start the season again")
   expect tab.is_visible("Day 1 of 28") and pieces(tab).size == 7
@@ -111,7 +111,7 @@ test "a drag ends if another tab changes the tank under it" {
 
 test "the season ends with its totals, and a way on" {
   tab = open_tank(:spring_tides, solution(:spring_tides))
-  for _ in 0..4 { tab.click("Skip a week") }
+  play_out(tab)
   expect tab.texts(css(".summary")) == ["600 young were born, after 56 of 56 possible dances."]
   expect tab.count(css(".won")) == 3 and tab.texts(css(".reached")) == ["200", "400", "600"]
   tab.click("On to The Lagoon")
@@ -120,7 +120,7 @@ test "the season ends with its totals, and a way on" {
 
 test "a season with no dances says what a star would take" {
   tab = open_tab("/")
-  for _ in 0..4 { tab.click("Skip a week") }
+  play_out(tab)
   expect tab.texts(css(".summary"))
     == ["30 young were born, after 0 of 28 possible dances. The next star takes 100."]
   expect tab.count(css(".won")) == 0
@@ -130,13 +130,13 @@ test "a season with no dances says what a star would take" {
 
 test "the ending says how many young were lost, and how many clutches were let go" {
   late = open_tank(:first_light, solution(:first_light), past: List.filled(4, almost(:first_light)))
-  for _ in 0..4 { late.click("Skip a week") }
+  play_out(late)
   expect late.texts(css(".young b")) == ["43"]
   expect late.texts(css(".losses"))
     == ["17 young were lost from pouches, and 3 clutches were let go."]
 
   tab = open_tank(:spring_tides, almost(:spring_tides))
-  for _ in 0..4 { tab.click("Skip a week") }
+  play_out(tab)
   expect tab.texts(css(".summary, .losses")) == [
     "547 young were born, after 56 of 56 possible dances. The next star takes 600.",
     "33 young were lost from pouches, and 0 clutches were let go.",
@@ -189,7 +189,7 @@ test "a newcomer who follows the captions gets three stars" {
   expect tab.texts(css(".caption")) == ["All is ready. Watch the dawn."]
   tab.click("Skip a week")
   expect tab.texts(css(".caption")) == ["Next dawn: They dance for 6 minutes."]
-  for _ in 0..3 { tab.click("Skip a week") }
+  skip_weeks(tab, 3)
   expect tab.is_visible("Perfectly in step")
 }
 
@@ -228,7 +228,7 @@ test "in the Lagoon, no tag covers a head, on a desktop or a phone" {
 test "a phone's calendar scrolls to the latest day" {
   tab = open_tab("/")
   tab.resize(390, 800)
-  for _ in 0..3 { tab.click("Skip a week") }
+  skip_weeks(tab, 3)
   latest = tab.bounding_box("Day 21")
   expect 60.0 < latest.x and latest.x + latest.width < 390.0
 }

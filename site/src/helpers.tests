@@ -1,53 +1,10 @@
-// Steps that the page's tests share.
+// What the page's tests share: opening the page, pressing it, passing time, reading it, and its
+// save. The layouts that they share are in rules/samples.tests.
 import json
 import test_tabs { BrowserTab, css, open_blank_tab }
 import ./rules/layout { Layout }
 import ./rules/plan { Plan }
 import ./rules/tanks { Tank }
-
-// Moves the pointer to a place in the tank, given in the tank's own millimeters.
-pub fn point(tab: BrowserTab, x: Int, y: Int) { tab.point_at(css("#tank"), F64(x), F64(y)) }
-
-pub fn press_at(tab: BrowserTab, x: Int, y: Int) {
-  point(tab, x, y)
-  tab.pointer_down()
-  tab.pointer_up()
-}
-
-// Where each piece is, as a screen reader hears it.
-pub fn pieces(tab: BrowserTab) -> List<Text> {
-  List.filled_by(tab.count(css(".handle")), i => {
-    tab.name_of(css(".handle:nth-child({i + 1} of .handle)"))
-  })
-}
-
-// Opens the page in a tank that's been arranged already, after the days in `past`.
-pub fn open_tank(tank: Tank, layout: Layout, past: List<Layout> = []) -> BrowserTab {
-  tab = open_blank_tab()
-  load(tab, tank, layout, past)
-  tab
-}
-
-pub fn load(tab: BrowserTab, tank: Tank, layout: Layout, past: List<Layout>) {
-  saved =
-    json.fill(`{"tank": ?, "progress": [[?, {"plan": ?}]]}`, tank, tank, Plan { past, layout })
-  tab.store(:local, "seahorses", saved)
-  tab.visit("/")
-}
-
-// What's said beside the goal: how the season would end, and its first trouble.
-pub fn outlook_of(tab: BrowserTab) -> List<Text> { tab.texts(css(".prospect, .trouble")) }
-
-// Moves the piece with this id by a centimeter.
-pub fn nudge(tab: BrowserTab, id: Int, arrow: Str) { tab.press_in(css("#piece-{id}"), arrow) }
-
-// Where each seahorse is drawn. Its transform begins "translate(X Y)".
-pub fn places(tab: BrowserTab) -> List<Text> {
-  List.filled_by(tab.count(css(".creature")), i => {
-    transform = tab.attribute(css(".creature:nth-child({i + 1} of .creature)"), "transform") else ""
-    transform.cut(')').0.replace("translate(", "")
-  })
-}
 
 // The window and the pointer that the page is used with.
 pub table Device       | width: Int | height: Int | has_touch: Bool {
@@ -59,10 +16,92 @@ pub table Device       | width: Int | height: Int | has_touch: Bool {
   small_sideways_phone | 667        | 375         | true
 }
 
+// Opens the page in a tank that's been arranged already, after the days in `past`.
+pub fn open_tank(tank: Tank, layout: Layout, past: List<Layout> = []) -> BrowserTab {
+  tab = open_blank_tab()
+  load(tab, tank, layout, past)
+  tab
+}
+
 pub fn open_on(device: Device, tank: Tank, layout: Layout, past: List<Layout> = []) -> BrowserTab {
   tab = open_blank_tab()
   if device.has_touch { tab.add_touch_screen() }
   tab.resize(device.width, device.height)
   load(tab, tank, layout, past)
   tab
+}
+
+pub fn load(tab: BrowserTab, tank: Tank, layout: Layout, past: List<Layout>) {
+  saved =
+    json.fill(`{"tank": ?, "progress": [[?, {"plan": ?}]]}`, tank, tank, Plan { past, layout })
+  write_save(tab, saved)
+  tab.visit("/")
+}
+
+// Moves the pointer to a place in the tank, given in the tank's own millimeters.
+pub fn point(tab: BrowserTab, x: Int, y: Int) { tab.point_at(css("#tank"), F64(x), F64(y)) }
+
+pub fn press_at(tab: BrowserTab, x: Int, y: Int) {
+  point(tab, x, y)
+  tab.pointer_down()
+  tab.pointer_up()
+}
+
+// Moves the piece with this id by a centimeter.
+pub fn nudge(tab: BrowserTab, id: Int, arrow: Str) { tab.press_in(css("#piece-{id}"), arrow) }
+
+pub fn skip_days(tab: BrowserTab, count: Int) {
+  for _ in 0..count { tab.click("Skip a day") }
+}
+
+pub fn skip_weeks(tab: BrowserTab, count: Int) {
+  for _ in 0..count { tab.click("Skip a week") }
+}
+
+// Skips a week at a time to the end of the season, which is never more than four weeks away.
+pub fn play_out(tab: BrowserTab) {
+  for _ in 0..4 {
+    if tab.is_enabled("Skip a week") { tab.click("Skip a week") }
+  }
+
+  expect date(tab) == "The season is over"
+}
+
+// These two are the heading beside the buttons that pass time, and the line under it.
+pub fn date(tab: BrowserTab) -> Text { tab.texts(css(".controls .date h2"))[0] }
+pub fn tide(tab: BrowserTab) -> Text { tab.texts(css(".controls .date p"))[0] }
+
+// What's said beside the goal: how the season would end, and its first trouble.
+pub fn outlook_of(tab: BrowserTab) -> List<Text> { tab.texts(css(".prospect, .trouble")) }
+
+// Just how the season would end.
+pub fn prospect(tab: BrowserTab) -> Text { outlook_of(tab)[0] }
+
+// Where each piece is, as a screen reader hears it.
+pub fn pieces(tab: BrowserTab) -> List<Text> {
+  List.filled_by(tab.count(css(".handle")), i => {
+    tab.name_of(css(".handle:nth-child({i + 1} of .handle)"))
+  })
+}
+
+// Where each seahorse is drawn. Its transform begins "translate(X Y)".
+pub fn places(tab: BrowserTab) -> List<Text> {
+  List.filled_by(tab.count(css(".creature")), i => {
+    transform = tab.attribute(css(".creature:nth-child({i + 1} of .creature)"), "transform") else ""
+    transform.cut(')').0.replace("translate(", "")
+  })
+}
+
+// This isn't taken from state/keeper.stet, so that tests fail if the page changes its key, which
+// would lose everyone's seasons.
+const save_key = "seahorses"
+
+pub fn save_of(tab: BrowserTab) -> Text? { tab.stored(:local, save_key) }
+
+// The text of a save that the page couldn't read, and has set aside.
+pub fn unread_save_of(tab: BrowserTab) -> Text? { tab.stored(:local, "{save_key}.unread") }
+
+// An open page takes this for another tab's save, unless it isn't heard.
+pub fn write_save(tab: BrowserTab, text: Str?, is_heard: Bool = true) {
+  tab.store(:local, save_key, text, is_heard: is_heard)
 }

@@ -3,7 +3,7 @@ import ./point { Point }
 import ./seahorse { Outing }
 import ./samples { eventful, solution }
 
-fn left_alone(tank: Tank, layout: Layout) -> Season {
+fn played_out(tank: Tank, layout: Layout) -> Season {
   Season(tank, List.filled(season_days, layout))
 }
 
@@ -13,12 +13,12 @@ test "every tank's three stars can be earned with its own supplies" {
     expect solution(tank).of_kind(kind).size <= tank.supply(kind)
   }
 
-  expect tank.stars(left_alone(tank, solution(tank)).young_born()) == 3
+  expect tank.stars(played_out(tank, solution(tank)).young_born()) == 3
 }
 
 test "in a bare tank nobody meets, and no star is earned" {
   tank = Tank.all[each(0..4)]
-  season = left_alone(tank, Layout())
+  season = played_out(tank, Layout())
   expect season.is_over() and season.dances() == 0 and tank.stars(season.young_born()) == 0
 }
 

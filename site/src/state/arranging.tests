@@ -1,5 +1,5 @@
 import test_tabs { css, open_blank_tab, open_tab }
-import ../helpers { open_tank, pieces, point, press_at }
+import ../helpers { open_tank, pieces, point, press_at, save_of, write_save }
 import ../rules/samples { arranged }
 
 with test_tabs
@@ -78,10 +78,10 @@ const keys = ["escape", "enter", "left", "t", "delete", "1", "w", "ctrl+z", "ctr
 
 test "whichever two keys came before, an arrow moves the piece that has the focus, and no other" {
   tab = open_tank(:outflow, arranged([(300, 300)], [], [(400, 300)]))
-  saved = tab.stored(:local, "seahorses")
+  saved = save_of(tab)
   for first in keys {
     for second in keys {
-      tab.store(:local, "seahorses", saved)
+      write_save(tab, saved)
       tab.focus(css("#tank"))
       tab.press_in(css("#piece-2"), first)
       tab.press(second)

@@ -1,6 +1,8 @@
 // "Use this layout", in the diary of a played day.
 import test_tabs { BrowserTab, css, open_tab, wait }
-import ../helpers { nudge, open_tank, outlook_of, pieces, press_at }
+import ../helpers {
+  nudge, open_tank, outlook_of, pieces, play_out, press_at, prospect, save_of, skip_days,
+}
 import ../rules/layout { Layout }
 import ../rules/samples { almost, arranged, solution }
 
@@ -13,16 +15,10 @@ const first_light_pieces: List<Text> = [
   "Feeder, 50 cm across and 22 cm down",
 ]
 
-fn skip_days(tab: BrowserTab, count: Int) {
-  for _ in 0..count { tab.click("Skip a day") }
-}
-
 fn use_layout_of(tab: BrowserTab, day: Int) {
   tab.click("Day {day}")
   tab.click("Use this layout")
 }
-
-fn prospect(tab: BrowserTab) -> Text { outlook_of(tab)[0] }
 
 fn supplies(tab: BrowserTab) -> List<Text> {
   ["grass", "current", "feeder"].map(kind => tab.name_of(css("#tool-{kind}")))
@@ -127,7 +123,7 @@ test "each day has its own layout, and using one changes no played day, score or
 
 test "a finished season stays finished, and Try again starts from the layout" {
   tab = spoiled_on_day_3()
-  for _ in 0..4 { tab.click("Skip a week") }
+  play_out(tab)
   use_layout_of(tab, 1)
   expect tab.is_visible("The season is over") and tab.texts(css(".young b")) == ["43"]
   expect tab.count(css(".ending")) == 1 and tab.count(css(".won, .earned")) == 0
@@ -175,7 +171,7 @@ test "a piece that's removed and placed again where it was leaves nothing to bri
 test "a layout that would leave a sleeper in open water is refused, and he's named" {
   past = [solution(:spring_tides)] + List.filled(11, almost(:spring_tides))
   tab = open_tank(:spring_tides, almost(:spring_tides), past: past)
-  (before, saved) = (pieces(tab), tab.stored(:local, "seahorses"))
+  (before, saved) = (pieces(tab), save_of(tab))
   use_layout_of(tab, 1)
   expect tab.is_visible(
     "Finn is sleeping on grass that wasn't there on day 1, so that layout can't be used now."
@@ -183,7 +179,7 @@ test "a layout that would leave a sleeper in open water is refused, and he's nam
   )
 
   expect not tab.is_visible("The tank is arranged as it was on day 1.")
-  expect pieces(tab) == before and tab.stored(:local, "seahorses") == saved
+  expect pieces(tab) == before and save_of(tab) == saved
   expect tab.is_disabled("Undo")
 }
 
@@ -203,11 +199,11 @@ test "after a bad season, the refusal's way round does bring the good layout bac
   tab = open_tank(:spring_tides, solution(:spring_tides))
   skip_days(tab, 1)
   nudge(tab, 1, "shift+left")
-  for _ in 0..4 { tab.click("Skip a week") }
+  play_out(tab)
   expect tab.texts(css(".young b")) == ["171"]
-  saved = tab.stored(:local, "seahorses")
+  saved = save_of(tab)
   use_layout_of(tab, 1)
-  expect tab.stored(:local, "seahorses") == saved
+  expect save_of(tab) == saved
   expect tab.is_visible(
     "Finn is sleeping on grass that wasn't there on day 1, so that layout can't be used now."
       + " Go back to that morning to get it, which gives up the days since."

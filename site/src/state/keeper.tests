@@ -1,7 +1,7 @@
 import json
 import random
 import test_tabs { BrowserTab, css, open_blank_tab, open_tab, wait }
-import ../helpers { open_tank, pieces }
+import ../helpers { date, open_tank, pieces, save_of, skip_weeks, unread_save_of, write_save }
 import ../rules/layout { Layout }
 import ../rules/samples { almost, solution }
 
@@ -20,7 +20,7 @@ test "a season comes back as it was after a reload" {
 test "saved text that can't be read gives a fresh page" {
   too_long = `{"progress": [["first_light", {"plan": {"past": [` + "\{},".repeat(28) + `{}]}}]]}`
   tab = open_blank_tab()
-  tab.store(:local, "seahorses", each("nonsense", `{"tank": "pond"}`, too_long))
+  write_save(tab, each("nonsense", `{"tank": "pond"}`, too_long))
   tab.visit("/")
   expect tab.is_visible("Day 1 of 28") and tab.count(css(".creature")) == 2
 }
@@ -33,11 +33,7 @@ fn open_with_ids(ids: [Int]) -> BrowserTab {
 
   layout = `{"pieces": [` + tufts.join(",") + `]}`
   tab = open_blank_tab()
-  tab.store(
-    :local,
-    "seahorses",
-    `{"progress": [["first_light", {"plan": {"layout": ` + layout + `}}]]}`,
-  )
+  write_save(tab, `{"progress": [["first_light", {"plan": {"layout": ` + layout + `}}]]}`)
   tab.visit("/")
   tab
 }
@@ -46,7 +42,7 @@ test "a save in which two pieces share an id is set aside" {
   tab = open_with_ids([1, 1])
   expect pieces(tab).is_empty()
   tab.click("Skip a day")
-  expect tab.stored(:local, "seahorses.unread") is not none
+  expect unread_save_of(tab) is not none
 }
 
 test "a tuft with a huge id is drawn like any other" {
@@ -79,16 +75,16 @@ test "with no room to save, the keeper is told, and the day is still shown" {
 // Gives `tab` what was saved in another browser, without telling it. A tab that's frozen, or in the
 // back/forward cache, misses saves like that.
 fn miss_saves(tab: BrowserTab, other: BrowserTab) {
-  tab.store(:local, "seahorses", other.stored(:local, "seahorses"), is_heard: false)
+  write_save(tab, save_of(other), is_heard: false)
 }
 
 test "a tab that slept through another's fortnight catches up, and doesn't erase it" {
   (tab, other) = (open_tab("/"), open_tab("/", browser: "other"))
   other.press_in(css("#tank"), "enter")
-  for _ in 0..2 { other.click("Skip a week") }
+  skip_weeks(other, 2)
   miss_saves(tab, other)
   tab.click("Skip a day")
-  expect tab.texts(css(".date h2")) == ["Day 15 of 28"] and pieces(tab).size == 1
+  expect date(tab) == "Day 15 of 28" and pieces(tab).size == 1
   expect tab.is_visible("Another tab has changed things, so that wasn't done. Here's the latest.")
   tab.click("Skip a day")
   tab.reload()
@@ -132,7 +128,7 @@ test "no run of random steps breaks the page" {
 test "a tank keeps the most stars that it has ever earned" {
   tab = open_tank(:first_light, solution(:first_light))
   expect tab.count(css(".earned")) == 0
-  for _ in 0..3 { tab.click("Skip a week") }
+  skip_weeks(tab, 3)
   expect tab.texts(css(".young b")) == ["180"] and tab.texts(css(".earned")) == ["★"]
   tab.click("Start the season again")
   tab.click("Skip a week")
@@ -235,7 +231,7 @@ const changes: List<(Text, Text)> = [
 // A piece, two days and another piece, with a step to undo and one to redo, so that every control
 // has work to do.
 fn set_scene(tab: BrowserTab) {
-  tab.store(:local, "seahorses", none)
+  write_save(tab, none)
   for step in [Step.plant, :skip_day, :skip_day, :plant, :skip_day, :undo] { perform(tab, step) }
 }
 
@@ -248,9 +244,8 @@ test "whatever save a tab has missed, none of its controls changes what was save
     set_scene(tab)
     miss_saves(tab, other)
     tab.press_in(control, key)
-    expect tab.stored(:local, "seahorses") == other.stored(:local, "seahorses")
-    expect tab.texts(css(".date h2")) == other.texts(css(".date h2"))
-      and pieces(tab) == pieces(other)
+    expect save_of(tab) == save_of(other)
+    expect date(tab) == date(other) and pieces(tab) == pieces(other)
     expect tab.is_disabled("Undo") and tab.is_disabled("Redo")
   }
 }

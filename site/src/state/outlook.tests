@@ -1,15 +1,15 @@
 import test_tabs { BrowserTab, css, open_tab, wait }
-import ../helpers { nudge, open_tank, outlook_of, pieces, places, point }
+import ../helpers {
+  date, nudge, open_tank, outlook_of, pieces, places, point, prospect, save_of, tide,
+}
 import ../rules/samples { almost, solution }
 
 with test_tabs
 
-fn date(tab: BrowserTab) -> List<Text> { tab.texts(css(".controls .date > *")) }
-
 test "a preview tells its own day, and stays on it as today's tank is changed" {
   tab = open_tank(:first_light, almost(:first_light))
   tab.press_in("Day 4", each("enter", "space"))
-  expect date(tab) == ["Preview of day 4", "No tide"]
+  expect date(tab) == "Preview of day 4" and tide(tab) == "No tide"
   expect tab.texts(css(".clock p"))
     == ["Her eggs ripen in 2 d 7 h", "His 60 young are due in 3 d 17 h"]
   expect tab.texts(css(".known")) == ["Brightening", "Bow"]
@@ -26,15 +26,14 @@ test "a preview tells its own day, and stays on it as today's tank is changed" {
   expect tab.count(css(".earned")) == 0
   tab.click("Undo")
   expect pieces(tab)[2] == "Grass, 67 cm across and 32 cm down" and tab.is_disabled("Undo")
-  expect outlook_of(tab)[0] == "Outlook: 43 young and no stars"
-    and date(tab)[0] == "Preview of day 4"
+  expect prospect(tab) == "Outlook: 43 young and no stars" and date(tab) == "Preview of day 4"
 }
 
 test "a preview has its own day's tide" {
   tab = open_tank(:spring_tides, almost(:spring_tides))
-  expect outlook_of(tab)[0] == "Outlook: 547 young and 2 stars"
+  expect prospect(tab) == "Outlook: 547 young and 2 stars"
   tab.click("First trouble: Pearl & Finn, on day 12")
-  expect date(tab) == ["Preview of day 12", "Tide: 4.8 cm to the left"]
+  expect date(tab) == "Preview of day 12" and tide(tab) == "Tide: 4.8 cm to the left"
   streak = tab.attribute(css("#tank .tide path:first-child"), "d") else ""
   expect streak.starts_with("M 1000 90 q -50")
 }
@@ -44,7 +43,7 @@ test "only today's sleepers hold grass in place" {
   tab.click("Day 13")
   expect places(tab)[1] == "450.0 310.0"
   nudge(tab, 6, "right")
-  expect outlook_of(tab)[0] == "Outlook: 600 young and 3 stars" and places(tab)[1] == "760.0 390.0"
+  expect prospect(tab) == "Outlook: 600 young and 3 stars" and places(tab)[1] == "760.0 390.0"
   nudge(tab, 6, "left")
   for step in ["Skip to trouble", "Skip a day", "Day 20"] { tab.click(step) }
   expect tab.is_visible("Looking ahead to day 20. Today is day 13.")
@@ -58,18 +57,18 @@ test "picking the first trouble follows its couple, and a reload ends the previe
   tab = open_tank(:lagoon, almost(:lagoon))
   tab.click("Marina & Ember")
   tab.click("First trouble: Opal & Sol, on day 4")
-  expect date(tab)[0] == "Preview of day 4" and tab.texts(css(".followed h3")) == ["Opal & Sol"]
+  expect date(tab) == "Preview of day 4" and tab.texts(css(".followed h3")) == ["Opal & Sol"]
   expect tab.texts(css(".followed .mood-glad")) == ["They dance for 3 minutes."]
   expect tab.texts(css(".followed .mood-sad")) == ["Sol can't reach food.", "Sol loses 6 young."]
   tab.reload()
-  expect date(tab)[0] == "Day 1 of 28" and not tab.is_visible("Back to today")
+  expect date(tab) == "Day 1 of 28" and not tab.is_visible("Back to today")
 }
 
 test "picking a trouble that's today ends a preview" {
   tab = open_tab("/")
   tab.click("Day 9")
   tab.click("First trouble: Juno & Pip, today, day 1")
-  expect date(tab)[0] == "Day 1 of 28" and tab.texts(css(".diary h3")) == ["Day 1"]
+  expect date(tab) == "Day 1 of 28" and tab.texts(css(".diary h3")) == ["Day 1"]
 }
 
 // Each control that ends a preview on day 3, and the day that's shown after it.
@@ -92,17 +91,17 @@ test "a preview ends with a return to today, or a change of date or tank, which 
   for step in ["Skip a day", "Skip a day", "Day 20"] { tab.click(step) }
   expect tab.is_visible("Back to today")
   tab.click(control)
-  expect date(tab)[0] == "Day {day} of 28" and not tab.is_visible("Back to today")
+  expect date(tab) == "Day {day} of 28" and not tab.is_visible("Back to today")
 }
 
 test "another tab ends a preview by changing the date or the tank, but not by arranging" {
   (tab, other) = (open_tab("/"), open_tab("/"))
   tab.click("Day 9")
   other.press_in(css("#tank"), "enter")
-  expect date(tab)[0] == "Preview of day 9" and pieces(tab).size == 1
-  expect date(other)[0] == "Day 1 of 28"
+  expect date(tab) == "Preview of day 9" and pieces(tab).size == 1
+  expect date(other) == "Day 1 of 28"
   other.click(each("Skip a day", "The Outflow"))
-  expect date(tab) == date(other)
+  expect date(tab) == date(other) and tide(tab) == tide(other)
 }
 
 test "picking a later day ends a show, even one that keeps going" {
@@ -117,10 +116,10 @@ test "picking a later day ends a show, even one that keeps going" {
 test "looking at every day ahead saves nothing, earns nothing and leaves Undo and Redo alone" {
   tab = open_tank(:first_light, solution(:first_light))
   for step in ["Skip a day", "Undo"] { tab.click(step) }
-  (screen, saved) = (tab.screen(), tab.stored(:local, "seahorses"))
+  (screen, saved) = (tab.screen(), save_of(tab))
   for day in 2..=28 {
     tab.click("Day {day}")
-    expect tab.stored(:local, "seahorses") == saved and tab.texts(css(".young b")) == ["0"]
+    expect save_of(tab) == saved and tab.texts(css(".young b")) == ["0"]
     expect tab.count(css(".earned, .reached, .ending")) == 0
   }
 

@@ -1,5 +1,5 @@
 import test_tabs { BrowserTab, becomes_true, css, wait }
-import ../helpers { open_tank, pieces, places, press_at }
+import ../helpers { open_tank, pieces, places, press_at, skip_weeks }
 import ../rules/layout { Layout }
 import ../rules/samples { solution }
 
@@ -61,7 +61,7 @@ test "undoing the day, or leaving the tank, ends its show" {
 test "a show that keeps going stops at the end of the season" {
   tab = open_tank(:first_light, Layout())
   tab.set_frame_rate(5)
-  for _ in 0..3 { tab.click("Skip a week") }
+  skip_weeks(tab, 3)
   tab.click("Keep going")
   tab.click("Fast")
   tab.click("Watch the dawn")

@@ -1,6 +1,6 @@
 // A double-click on a button does only what that button says.
 import test_tabs { BrowserTab, css, wait }
-import ../helpers { Device, load, nudge, open_on, outlook_of, pieces, press_at }
+import ../helpers { Device, date, load, nudge, open_on, pieces, press_at, prospect, save_of }
 import ../rules/samples { almost, solution }
 import ../rules/tanks { Tank }
 
@@ -40,8 +40,6 @@ fn first_light_after(days: Size, device: Device) -> BrowserTab {
   open_on(device, :first_light, layout, past: List.filled(days, layout))
 }
 
-fn date(tab: BrowserTab) -> Text { tab.texts(css(".date h2"))[0] }
-
 test "a double-click on Try again only starts the season again" {
   device = each(Device.desktop, :narrow_window, :phone, :tablet)
   tab = first_light_after(28, device)
@@ -49,7 +47,7 @@ test "a double-click on Try again only starts the season again" {
   tab.click("Current, 1 left")
   press_twice(tab, device, "Try again")
   expect date(tab) == "Day 1 of 28" and pieces(tab) == before
-  expect outlook_of(tab)[0] == "Outlook: 300 young and 3 stars"
+  expect prospect(tab) == "Outlook: 300 young and 3 stars"
 }
 
 test "a double-click on the way to the next tank leaves that tank empty" {
@@ -82,7 +80,7 @@ test "a double-click on Remove plants nothing, but a click there a second later 
   press_at(tab, 500, 220)
   spot = aim(tab, "Remove")
   press_twice(tab, :desktop, "Remove")
-  expect pieces(tab) == tufts and outlook_of(tab)[0] == "Outlook: 30 young and no stars"
+  expect pieces(tab) == tufts and prospect(tab) == "Outlook: 30 young and no stars"
   wait(1s)
   press(tab, :desktop, spot)
   expect pieces(tab) == tufts + ["Grass, 88 cm across and 17 cm down"]
@@ -183,7 +181,7 @@ const repeating: List<Text> = [
   "Skip a day", "Skip a week", "Turn around", "Undo", "Redo", "Keep going", "Fast",
 ]
 
-fn state_of(tab: BrowserTab) -> (Text, Text?) { (tab.screen(), tab.stored(:local, "seahorses")) }
+fn state_of(tab: BrowserTab) -> (Text, Text?) { (tab.screen(), save_of(tab)) }
 
 test "a second press on any button changes nothing, unless that button stays put and repeats" {
   set_time_limit(240s)

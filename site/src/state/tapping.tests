@@ -1,7 +1,7 @@
 // A tap on a piece selects that piece, and changes nothing in the tank.
 import random
 import test_tabs { BrowserTab, css }
-import ../helpers { Device, open_on, outlook_of, pieces, point, press_at }
+import ../helpers { Device, open_on, pieces, point, press_at, prospect, save_of }
 import ../rules/layout { Kind, Layout }
 import ../rules/point as place { Point }
 import ../rules/samples { arranged, solution }
@@ -38,11 +38,11 @@ test "of two currents 2 cm apart, the one that's tapped is turned around" {
 
 // A mouse is used where there's no touch screen.
 fn expect_press_to_select(tab: BrowserTab, device: Device, at: Point, id: Int) {
-  saved = tab.stored(:local, "seahorses")
+  saved = save_of(tab)
   if device.has_touch { tap_at(tab, at.x, at.y) } else { press_at(tab, at.x, at.y) }
   expect tab.attribute(css(".handle.selected"), "id") == "piece-{id}"
   expect tab.is_focused(css("#piece-{id}"))
-  expect tab.stored(:local, "seahorses") == saved and tab.is_disabled("Undo")
+  expect save_of(tab) == saved and tab.is_disabled("Undo")
 }
 
 // The pieces are on a grid of 12 mm, so a press within 4 mm of one is nearer to it than to any
@@ -118,10 +118,10 @@ test "a tap that slips leaves its tuft alone, but a drag that comes back moves i
   tab = open_on(:phone, :first_light, solution(:first_light))
   touch(tab, 680, 320, [(-4.0, 0.0)])
   expect selected_place(tab) == "translate(680 320)" and tab.is_disabled("Undo")
-  expect outlook_of(tab)[0] == "Outlook: 300 young and 3 stars"
+  expect prospect(tab) == "Outlook: 300 young and 3 stars"
   touch(tab, 680, 320, [(-30.0, 0.0), (-4.0, 0.0)])
   expect selected_place(tab) == "translate(669 320)"
-  expect outlook_of(tab)[0] == "Outlook: 43 young and no stars"
+  expect prospect(tab) == "Outlook: 43 young and no stars"
   tab.tap("Undo")
   expect selected_place(tab) == "translate(680 320)" and tab.is_disabled("Undo")
 }

@@ -1,5 +1,5 @@
 import test_tabs { BrowserTab, css }
-import ../helpers { nudge, open_tank, pieces }
+import ../helpers { nudge, open_tank, pieces, play_out, skip_days }
 import ../rules/couple { Day }
 import ../rules/layout { Layout }
 import ../rules/samples { almost, arranged, eventful, solution }
@@ -73,7 +73,7 @@ test "a near miss has its own mark" {
 
 test "going back to a morning restores its tank, and can be undone" {
   tab = open_tank(:first_light, Layout())
-  for _ in 0..2 { tab.click("Skip a day") }
+  skip_days(tab, 2)
   tab.press_in(css("#tank"), "enter")
   tab.click("Skip a day")
   tab.click("Day 2")
@@ -199,7 +199,7 @@ test "a tank that's left alone goes just as the calendar and the diary foresaw" 
   tank = each(Tank.spring_tides, Tank.lagoon)
   tab = open_tank(tank, almost(tank), past: eventful(tank)[..5])
   foretold = read_calendar(tab)
-  for _ in 0..4 { tab.click("Skip a week") }
+  play_out(tab)
   expect tab.count(css(".foreseen")) == 0 and read_calendar(tab) == foretold
 }
 

@@ -1,5 +1,5 @@
 import test_tabs { css, open_tab }
-import ../helpers { nudge, open_tank, outlook_of, point }
+import ../helpers { nudge, open_tank, point, prospect }
 import ../rules/samples { almost }
 
 with test_tabs
@@ -9,7 +9,7 @@ test "Skip to trouble stops before the trouble, or at the season's end, as one s
   tab.click("Skip to trouble")
   expect tab.is_visible("Day 4 of 28") and tab.is_disabled("Skip to trouble")
   nudge(tab, 3, "right")
-  expect outlook_of(tab)[0] == "Outlook: 300 young and 3 stars"
+  expect prospect(tab) == "Outlook: 300 young and 3 stars"
   tab.click("Skip to trouble")
   expect tab.is_visible("The season is over") and tab.is_disabled("Skip to trouble")
   expect tab.texts(css(".young b")) == ["300"] and tab.count(css(".won")) == 3

@@ -1,5 +1,5 @@
 import test_tabs { css, role, wait }
-import ../helpers { open_tank }
+import ../helpers { open_tank, skip_days, skip_weeks }
 import ../rules/layout { Layout }
 import ../rules/samples { almost, arranged, solution }
 
@@ -33,7 +33,7 @@ test "figures are learned by dancing, and births count toward the stars" {
   expect tab.texts(css(".known")) == ["Brightening", "Bow", "Promenade", "Carousel"]
   expect tab.texts(css(".young b")) == ["60"] and tab.count(css(".reached")) == 0
   expect tab.attribute(css(".filled"), "style") == "width: 20%;"
-  for _ in 0..2 { tab.click("Skip a week") }
+  skip_weeks(tab, 2)
   expect tab.texts(css(".young b")) == ["180"] and tab.texts(css(".reached")) == ["100"]
 }
 
@@ -54,7 +54,7 @@ test "the forecast says when he's too heavy to reach the feeder, and shows how f
   // The last gap is 171 wide. His reach is 190 when he's well fed, and 170 when he's heavy too.
   tab = open_tank(:first_light, arranged([(340, 320), (520, 300), (690, 320)], [(500, 220)]))
   expect tab.texts(css(".reaches")) == ["In still water, Juno swims 19 cm at a time, and Pip 18."]
-  for _ in 0..3 { tab.click("Skip a day") }
+  skip_days(tab, 3)
   expect tab.texts(css(".reaches"))
     == ["In still water, Juno swims 20 cm at a time, and Pip 17. He's heavy with young."]
   expect tab.texts(css(".forecast .mood-sad")) == ["Pip can't reach food.", "Pip loses 6 young."]
@@ -96,7 +96,7 @@ test "each couple's card has its own forecast" {
 test "the card says when her eggs are ripe, and when his pouch is empty" {
   tab = open_tank(:first_light, Layout(), past: List.filled(5, Layout()))
   expect tab.texts(css(".clock p")) == ["Her eggs are ripe", "His 34 young are due in 2 d 0 h"]
-  for _ in 0..2 { tab.click("Skip a day") }
+  skip_days(tab, 2)
   expect tab.texts(css(".clock p")) == ["Her eggs ripen in 7 d 0 h", "His pouch is empty"]
 }
 

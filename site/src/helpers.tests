@@ -38,14 +38,48 @@ pub fn load(tab: BrowserTab, tank: Tank, layout: Layout, past: List<Layout>) {
   tab.visit("/")
 }
 
-// Moves the pointer to a place in the tank, given in the tank's own millimeters.
+// Moves the mouse to a place in the tank, given in the tank's own millimeters.
 pub fn point(tab: BrowserTab, x: Int, y: Int) { tab.point_at(css("#tank"), F64(x), F64(y)) }
 
-pub fn press_at(tab: BrowserTab, x: Int, y: Int) {
-  point(tab, x, y)
-  tab.pointer_down()
-  tab.pointer_up()
+// Presses a place in the tank, given in millimeters. Before it lets go, it slides to each of
+// `slips` in turn, which are in pixels from that place.
+pub fn press_at(
+  tab: BrowserTab,
+  x: Int,
+  y: Int,
+  device: Device = :desktop,
+  slips: [(F64, F64)] = [],
+) {
+  slides = slips.map(((right, down)) => {
+    scale = millimeters_a_pixel(tab)
+    (F64(x) + scale * right, F64(y) + scale * down)
+  })
+
+  press(tab, device, css("#tank"), (F64(x), F64(y)), slides)
 }
+
+// Presses whatever is now at a spot of the window, given in pixels.
+pub fn press_spot(tab: BrowserTab, spot: (F64, F64), device: Device = :desktop) {
+  front = css(if tab.count(css("dialog")) == 0 { "html" } else { "dialog" })
+  box = tab.bounding_box(front)
+  press(tab, device, front, (spot.0 - box.x, spot.1 - box.y), [])
+}
+
+// A press is by finger where there's a touch screen, and otherwise by mouse.
+fn press(tab: BrowserTab, device: Device, target: Str, at: (F64, F64), slides: [(F64, F64)]) {
+  if device.has_touch {
+    tab.finger_down(target, at.0, at.1)
+    for (x, y) in slides { tab.finger_move(target, x, y) }
+    tab.finger_up()
+  } else {
+    tab.point_at(target, at.0, at.1)
+    tab.pointer_down()
+    for (x, y) in slides { tab.point_at(target, x, y) }
+    tab.pointer_up()
+  }
+}
+
+pub fn millimeters_a_pixel(tab: BrowserTab) -> F64 { 1000.0 / tab.bounding_box(css("#tank")).width }
 
 // Moves the piece with this id by a centimeter.
 pub fn nudge(tab: BrowserTab, id: Int, arrow: Str) { tab.press_in(css("#piece-{id}"), arrow) }

@@ -1,6 +1,6 @@
 // The page on a phone that's held on its side.
 import test_tabs { BrowserTab, css }
-import ./helpers { Device, open_on, pieces }
+import ./helpers { Device, open_on, pieces, press_at }
 import ./rules/samples { arranged, solution }
 
 with test_tabs
@@ -26,8 +26,7 @@ test "the tank, its tools and Watch the dawn are in sight together, and a tuft c
   device = each(Device.sideways_phone, :small_sideways_phone)
   tab = open_on(device, :first_light, solution(:first_light))
   expect_to_fit(tab, device.width, device.height, essentials)
-  tab.finger_down(css("#tank"), 680.0, 320.0)
-  tab.finger_up()
+  press_at(tab, 680, 320, device: device)
   expect tab.name_of(css(".handle.selected")) == "Grass, 68 cm across and 32 cm down"
 }
 

@@ -1,6 +1,8 @@
 // A double-click on a button does only what that button says.
 import test_tabs { BrowserTab, css, wait }
-import ../helpers { Device, date, load, nudge, open_on, pieces, press_at, prospect, save_of }
+import ../helpers {
+  Device, date, load, nudge, open_on, pieces, press_at, press_spot, prospect, save_of,
+}
 import ../rules/samples { almost, solution }
 import ../rules/tanks { Tank }
 
@@ -13,26 +15,11 @@ fn aim(tab: BrowserTab, target: Str) -> (F64, F64) {
   (box.x + box.width / 2.0, box.y + box.height / 2.0)
 }
 
-// Presses whatever is now at that spot of the window.
-fn press(tab: BrowserTab, device: Device, spot: (F64, F64)) {
-  front = css(if tab.count(css("dialog")) == 0 { "html" } else { "dialog" })
-  box = tab.bounding_box(front)
-  (x, y) = (spot.0 - box.x, spot.1 - box.y)
-  if device.has_touch {
-    tab.finger_down(front, x, y)
-    tab.finger_up()
-  } else {
-    tab.point_at(front, x, y)
-    tab.pointer_down()
-    tab.pointer_up()
-  }
-}
-
 fn press_twice(tab: BrowserTab, device: Device, target: Str) {
   spot = aim(tab, target)
-  press(tab, device, spot)
+  press_spot(tab, spot, device: device)
   wait(120ms)
-  press(tab, device, spot)
+  press_spot(tab, spot, device: device)
 }
 
 fn first_light_after(days: Size, device: Device) -> BrowserTab {
@@ -82,7 +69,7 @@ test "a double-click on Remove plants nothing, but a click there a second later 
   press_twice(tab, :desktop, "Remove")
   expect pieces(tab) == tufts and prospect(tab) == "Outlook: 30 young and no stars"
   wait(1s)
-  press(tab, :desktop, spot)
+  press_spot(tab, spot)
   expect pieces(tab) == tufts + ["Grass, 88 cm across and 17 cm down"]
 }
 
@@ -92,19 +79,19 @@ test "the spot is dead for just half a second, however often it's pressed" {
   spot = aim(tab, "Go back to this morning")
   for pause in [0ms, 250ms, 240ms] {
     wait(pause)
-    press(tab, device, spot)
+    press_spot(tab, spot, device: device)
     expect date(tab) == "Day 8 of 28"
   }
 
   wait(20ms)
-  press(tab, device, aim(tab, "Go back to this morning"))
+  press_spot(tab, aim(tab, "Go back to this morning"), device: device)
   expect date(tab) == "Day 7 of 28"
 }
 
 test "a second press does nothing if it's a little to one side, or is held for a long time" {
   tab = first_light_after(8, :desktop)
   spot = aim(tab, "Go back to this morning")
-  press(tab, :desktop, spot)
+  press_spot(tab, spot)
   tab.point_at(css("html"), spot.0 + 20.0, spot.1)
   tab.pointer_down()
   wait(1s)
@@ -125,7 +112,7 @@ test "a quick press just across the edge of a button that stays put counts" {
   tab = first_light_after(8, :desktop)
   (x, y) = aim(tab, "Day 5")
   half = tab.bounding_box("Day 5").width / 2.0
-  for across in [x + half - 3.0, x + half + 3.0] { press(tab, :desktop, (across, y)) }
+  for across in [x + half - 3.0, x + half + 3.0] { press_spot(tab, (across, y)) }
   expect tab.texts(css(".diary h3")) == ["Day 6"]
 }
 
@@ -198,11 +185,11 @@ test "a second press on any button changes nothing, unless that button stays put
       tried.add(name)
       set_scene(tab, scene)
       spot = aim(tab, name)
-      press(tab, device, spot)
+      press_spot(tab, spot, device: device)
       wait(120ms)
       counts = repeating.has(name) and tab.is_enabled(name)
       once = state_of(tab)
-      press(tab, device, spot)
+      press_spot(tab, spot, device: device)
       if (state_of(tab) != once) != counts { faulty.push(name) }
     }
   }

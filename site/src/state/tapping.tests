@@ -1,23 +1,19 @@
 // A tap on a piece selects that piece, and changes nothing in the tank.
 import random
 import test_tabs { BrowserTab, css }
-import ../helpers { Device, open_on, pieces, point, press_at, prospect, save_of }
+import ../helpers {
+  Device, millimeters_a_pixel, open_on, pieces, point, press_at, press_spot, prospect, save_of,
+}
 import ../rules/layout { Kind, Layout }
 import ../rules/point as place { Point }
 import ../rules/samples { arranged, solution }
 
 with test_tabs
 
-// The place is in the tank's own millimeters.
-fn tap_at(tab: BrowserTab, x: Int, y: Int) {
-  tab.finger_down(css("#tank"), F64(x), F64(y))
-  tab.finger_up()
-}
-
 test "a tap on a tuft beside a feeder selects the tuft, and Remove takes that" {
   tufts = [(340, 320), (520, 300), (680, 320)]
   tab = open_on(:phone, :first_light, arranged(tufts, [(520, 280)]))
-  tap_at(tab, 520, 300)
+  press_at(tab, 520, 300, device: :phone)
   tab.tap("Remove")
   expect pieces(tab) == [
     "Grass, 34 cm across and 32 cm down",
@@ -27,8 +23,9 @@ test "a tap on a tuft beside a feeder selects the tuft, and Remove takes that" {
 }
 
 test "of two currents 2 cm apart, the one that's tapped is turned around" {
-  tab = open_on(each(Device.phone, :tablet), :outflow, solution(:outflow))
-  tap_at(tab, 500, 300)
+  device = each(Device.phone, :tablet)
+  tab = open_on(device, :outflow, solution(:outflow))
+  press_at(tab, 500, 300, device: device)
   tab.tap("Turn around")
   expect pieces(tab)[5..] == [
     "Current to the right, 50 cm across and 30 cm down",
@@ -36,10 +33,9 @@ test "of two currents 2 cm apart, the one that's tapped is turned around" {
   ]
 }
 
-// A mouse is used where there's no touch screen.
 fn expect_press_to_select(tab: BrowserTab, device: Device, at: Point, id: Int) {
   saved = save_of(tab)
-  if device.has_touch { tap_at(tab, at.x, at.y) } else { press_at(tab, at.x, at.y) }
+  press_at(tab, at.x, at.y, device: device)
   expect tab.attribute(css(".handle.selected"), "id") == "piece-{id}"
   expect tab.is_focused(css("#piece-{id}"))
   expect save_of(tab) == saved and tab.is_disabled("Undo")
@@ -87,39 +83,21 @@ test "a press on a sleeper's grass selects it, though a drag can't move it" {
 
 test "a tap on the water doesn't go on to press a button that appears under the finger" {
   tab = open_on(:tablet, :first_light, arranged([], [(500, 220)]))
-  tap_at(tab, 500, 220)
-  (button, tank) = (tab.bounding_box("Remove"), tab.bounding_box(css("#tank")))
+  press_at(tab, 500, 220, device: :tablet)
+  button = tab.bounding_box("Remove")
   tab.press("escape")
-  scale = 1000.0 / tank.width
-  tab.finger_down(
-    css("#tank"),
-    scale * (button.x + 20.0 - tank.x),
-    scale * (button.y + 15.0 - tank.y),
-  )
-  tab.finger_up()
+  press_spot(tab, (button.x + 20.0, button.y + 15.0), device: :tablet)
   expect pieces(tab).size == 2 and tab.is_visible("Remove")
-}
-
-// Lands on a place in the tank, slides to each of `slips` in turn, which are in pixels from there,
-// and lifts.
-fn touch(tab: BrowserTab, x: Int, y: Int, slips: [(F64, F64)]) {
-  scale = 1000.0 / tab.bounding_box(css("#tank")).width
-  tab.finger_down(css("#tank"), F64(x), F64(y))
-  for (right, down) in slips {
-    tab.finger_move(css("#tank"), F64(x) + scale * right, F64(y) + scale * down)
-  }
-
-  tab.finger_up()
 }
 
 fn selected_place(tab: BrowserTab) -> Text? { tab.attribute(css(".handle.selected"), "transform") }
 
 test "a tap that slips leaves its tuft alone, but a drag that comes back moves it a little" {
   tab = open_on(:phone, :first_light, solution(:first_light))
-  touch(tab, 680, 320, [(-4.0, 0.0)])
+  press_at(tab, 680, 320, device: :phone, slips: [(-4.0, 0.0)])
   expect selected_place(tab) == "translate(680 320)" and tab.is_disabled("Undo")
   expect prospect(tab) == "Outlook: 300 young and 3 stars"
-  touch(tab, 680, 320, [(-30.0, 0.0), (-4.0, 0.0)])
+  press_at(tab, 680, 320, device: :phone, slips: [(-30.0, 0.0), (-4.0, 0.0)])
   expect selected_place(tab) == "translate(669 320)"
   expect prospect(tab) == "Outlook: 43 young and no stars"
   tab.tap("Undo")
@@ -148,9 +126,9 @@ test "along any path, a finger drags just if it ever gets more than 8 px from wh
   has_tuft = each(true, false)
   tab = open_on(device, :first_light, arranged(if has_tuft { [(500, 300)] } else { [] }))
   tab.set_reduced_motion(true)
-  scale = 1000.0 / tab.bounding_box(css("#tank")).width
+  scale = millimeters_a_pixel(tab)
   for path in paths(device.width) {
-    touch(tab, 500, 300, path)
+    press_at(tab, 500, 300, device: device, slips: path)
     is_tap = path.all(((right, down)) => right * right + down * down <= 64.0)
     (right, down) = if is_tap { (0.0, 0.0) } else { path[path.size - 1] }
     place = "translate({(500.0 + scale * right).round()} {(300.0 + scale * down).round()})"

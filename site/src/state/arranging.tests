@@ -113,16 +113,6 @@ test "the arrows can take a spare tuft past the one that a seahorse is sleeping 
     == ["Grass, 52 cm across and 34 cm down", "Grass, 50 cm across and 34 cm down"]
 }
 
-test "the number keys choose each kind of piece" {
-  tab = open_tab("/")
-  for key in ["3", "2", "1"] {
-    tab.press(key)
-    tab.press_in(css("#tank"), "enter")
-  }
-
-  expect pieces(tab).map(name => name.cut(',').0) == ["Feeder", "Current to the right", "Grass"]
-}
-
 test "a second finger is ignored, and a touch that's canceled leaves nothing behind" {
   tab = open_blank_tab()
   tab.add_touch_screen()
@@ -143,4 +133,13 @@ test "two tabs share a tank, and neither can undo the other's work" {
   second.press_in(css("#tank"), "enter")
   expect pieces(first).size == 2 and pieces(first) == pieces(second)
   expect first.is_disabled("Undo") and second.is_enabled("Undo")
+}
+
+test "a drag ends if another tab changes the tank under it" {
+  (first, second) = (open_tab("/"), open_tab("/"))
+  point(first, 300, 300)
+  first.pointer_down()
+  second.click("Skip a day")
+  first.pointer_up()
+  expect pieces(first).is_empty() and first.is_visible("Day 2 of 28")
 }

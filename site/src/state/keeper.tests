@@ -249,3 +249,13 @@ test "whatever save a tab has missed, none of its controls changes what was save
     expect tab.is_disabled("Undo") and tab.is_disabled("Redo")
   }
 }
+
+test "each tank keeps its own pieces and its own date" {
+  tab = open_tank(:first_light, solution(:first_light))
+  tab.click("Skip a day")
+  tab.click("The Lagoon")
+  expect tab.is_visible("Day 1 of 28") and pieces(tab).is_empty() and tab.is_disabled("Undo")
+  expect tab.count(css(".creature")) == 6
+  tab.click("First Light")
+  expect tab.is_visible("Day 2 of 28") and pieces(tab).size == 4
+}

@@ -1,5 +1,5 @@
-import test_tabs { BrowserTab, css }
-import ../helpers { nudge, open_tank, pieces, play_out, skip_days }
+import test_tabs { BrowserTab, css, open_tab }
+import ../helpers { nudge, open_tank, pieces, play_out, skip_days, skip_weeks }
 import ../rules/couple { Day }
 import ../rules/layout { Layout }
 import ../rules/samples { almost, arranged, eventful, solution }
@@ -231,4 +231,12 @@ test "in a narrow window, the day that has the focus is never hidden by the name
     names = tab.bounding_box(css(".names"))
     expect tab.bounding_box(css(".day:focus")).x >= names.x + names.width
   }
+}
+
+test "a phone's calendar scrolls to the latest day" {
+  tab = open_tab("/")
+  tab.resize(390, 800)
+  skip_weeks(tab, 3)
+  latest = tab.bounding_box("Day 21")
+  expect 60.0 < latest.x and latest.x + latest.width < 390.0
 }

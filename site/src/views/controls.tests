@@ -1,6 +1,6 @@
 import test_tabs { css, open_tab }
-import ../helpers { nudge, open_tank, point, prospect }
-import ../rules/samples { almost }
+import ../helpers { nudge, open_tank, pieces, point, prospect, skip_weeks }
+import ../rules/samples { almost, solution }
 
 with test_tabs
 
@@ -33,4 +33,17 @@ test "in the middle of a drag, it skips to the trouble of the tank that's then p
   point(tab, 680, 320)
   tab.press_in("Skip to trouble", "enter")
   expect tab.is_visible("Day 4 of 28")
+}
+
+test "days pass until the season is over, and starting again keeps the tank and its stars" {
+  tab = open_tank(:spring_tides, solution(:spring_tides))
+  tab.click("Skip a day")
+  expect tab.is_visible("Day 2 of 28") and tab.is_visible("Tide: 1.8 cm to the right")
+  tab.click("Skip a week")
+  expect tab.is_visible("Day 9 of 28") and tab.is_visible("Tide: 1.8 cm to the left")
+  skip_weeks(tab, 3)
+  expect tab.is_visible("The season is over") and tab.is_disabled("Skip a day")
+  tab.click("Start the season again")
+  expect tab.is_visible("Day 1 of 28") and pieces(tab).size == 7
+  expect tab.texts(css(".earned")) == ["★★★"]
 }

@@ -1,9 +1,19 @@
-// The page on a phone that's held on its side.
+// How the page is laid out in windows of each size, and most of all on a phone that's on its side.
 import test_tabs { BrowserTab, css }
-import ./helpers { Device, open_on, pieces, press_at }
+import ./helpers { Device, open_on, open_tank, pieces, press_at }
 import ./rules/samples { arranged, solution }
 
 with test_tabs
+
+test "the page fits any window, and selecting a piece never shifts the tank" {
+  tab = open_tank(:lagoon, arranged([], [], [(500, 300)]))
+  tab.resize(each(340, 520, 760, 1100), 900)
+  before = tab.bounding_box(css("#tank"))
+  press_at(tab, 500, 300)
+  expect tab.is_visible("Turn around") and tab.bounding_box(css("#tank")) == before
+  tab.click("Skip a week")
+  expect not tab.overflows_horizontally(css("html"))
+}
 
 const essentials = ["#tank", "#tool-grass", "#tool-current", "#tool-feeder", ".watch"]
 

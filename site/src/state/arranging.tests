@@ -1,6 +1,7 @@
 import test_tabs { css, open_blank_tab, open_tab }
-import ../helpers { open_tank, pieces, point, press_at, save_of, write_save }
-import ../rules/samples { arranged }
+import ../helpers { Device, open_on, open_tank, pieces, point, press_at, save_of, write_save }
+import ../rules/layout { Layout }
+import ../rules/samples { arranged, solution }
 
 with test_tabs
 
@@ -142,4 +143,42 @@ test "a drag ends if another tab changes the tank under it" {
   second.click("Skip a day")
   first.pointer_up()
   expect pieces(first).is_empty() and first.is_visible("Day 2 of 28")
+}
+
+test "a stem is taken while grass is chosen, and another kind of piece is placed over it" {
+  tab = open_on(:desktop, :first_light, solution(:first_light))
+  before = pieces(tab)
+  press_at(tab, 520, 380)
+  expect tab.name_of(css(".handle.selected")) == "Grass, 52 cm across and 30 cm down"
+  expect pieces(tab) == before and tab.is_disabled("Undo")
+  tab.click("Current, 1 left")
+  press_at(tab, 520, 380)
+  expect pieces(tab) == before + ["Current to the right, 52 cm across and 38 cm down"]
+}
+
+test "a press that's close to a piece selects it, and a finger may be further off than a mouse" {
+  (device, near, far) = each((Device.desktop, 524, 528), (Device.phone, 547, 553))
+  tab = open_on(device, :first_light, arranged([(500, 300)]))
+  tuft = "Grass, 50 cm across and 30 cm down"
+  press_at(tab, near, 300, device: device)
+  expect pieces(tab) == [tuft] and tab.name_of(css(".handle.selected")) == tuft
+  press_at(tab, far, 300, device: device)
+  expect pieces(tab) == [tuft, "Grass, {far / 10} cm across and 30 cm down"]
+}
+
+test "Enter places each piece at the next clear spot, working out from the middle" {
+  tab = open_on(:desktop, :first_light, Layout())
+  for _ in 0..5 { tab.press_in(css("#tank"), "enter") }
+  expect pieces(tab) == [50, 58, 42, 66, 34].map(x => "Grass, {x} cm across and 30 cm down")
+}
+
+test "opening another tank chooses grass again" {
+  tab = open_on(:desktop, :first_light, Layout())
+  chosen = css(".tool[aria-pressed=true]")
+  tab.click("Feeder, 1 left")
+  expect tab.name_of(chosen) == "Feeder, 1 left"
+  tab.click("The Outflow")
+  expect tab.name_of(chosen) == "Grass, 4 left"
+  tab.press_in(css("#tank"), "enter")
+  expect pieces(tab) == ["Grass, 50 cm across and 30 cm down"]
 }

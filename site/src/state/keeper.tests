@@ -259,3 +259,18 @@ test "each tank keeps its own pieces and its own date" {
   tab.click("First Light")
   expect tab.is_visible("Day 2 of 28") and pieces(tab).size == 4
 }
+
+// Planting and the arrows make 201 steps, so the planting can't be undone.
+test "Undo takes back 200 steps, and no more" {
+  set_time_limit(120s)
+  tab = open_tab("/")
+  tab.press_in(css("#tank"), "enter")
+  for _ in 0..100 {
+    for arrow in ["right", "left"] { tab.press(arrow) }
+  }
+
+  for _ in 0..199 { tab.press_in("Undo", "enter") }
+  expect pieces(tab) == ["Grass, 51 cm across and 30 cm down"] and tab.is_enabled("Undo")
+  tab.press_in("Undo", "enter")
+  expect pieces(tab) == ["Grass, 50 cm across and 30 cm down"] and tab.is_disabled("Undo")
+}

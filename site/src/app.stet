@@ -38,7 +38,7 @@ view Page() {
         <section class="stage" aria-label="Tank">
           <Toolbar/>
           <Aquarium/>
-          if keeper.season.is_over() and playback.entry is none { <Ending/> } else { <Caption/> }
+          if keeper.season.is_over() and not playback.is_watching { <Ending/> } else { <Caption/> }
           <Controls/>
         </section>
         <div class="sidebar">

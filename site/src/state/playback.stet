@@ -8,7 +8,10 @@ import ./keeper
 
 const fast_speed = 3.0
 
+// The day that's being watched. A view gets it from viewing.stet, like any other day that it shows.
 pub var entry: Entry? = none
+pub live is_watching = @entry is not none
+
 pub var is_fast = false
 
 // Whether the next day begins by itself when this one ends.
@@ -29,7 +32,7 @@ pub fn set_keeps_going(is_on: Bool) { @keeps_going = is_on }
 pub fn stop() { @entry = none }
 
 pub fn toggle() {
-  if @entry is none { watch_next_day() } else { stop() }
+  if @is_watching { stop() } else { watch_next_day() }
 }
 
 fn watch_next_day() {
@@ -52,7 +55,7 @@ fn begin(shown: Entry) {
 }
 
 task play {
-  run while @entry is not none
+  run while @is_watching
 
   var last_frame = await Window.next_frame()
   loop {

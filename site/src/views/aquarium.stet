@@ -9,21 +9,21 @@ import ../rules/tanks { outflows }
 import ../show/cast
 import ../state/arranging { Pointer }
 import ../state/keeper
-import ../state/outlook
 import ../state/playback
+import ../state/viewing
 import ./performance
 
 pub view Aquarium() {
   live light = performance.light(playback.act)
-  live tide = playback.entry?.habitat.water.tide else outlook.forecast?.habitat.water.tide else 0
-  live heads = cast.at_rest(outlook.couples).map(one => one.pose.head())
+  live tide = viewing.entry?.habitat.water.tide else 0
+  live heads = cast.at_rest(viewing.couples).map(one => one.pose.head())
 
   // Unless touchend is prevented, the browser follows a tap with a click on whatever it thinks was
   // meant. That may be a neighbor's ring, or a button that has only just appeared.
   <svg
     id="tank"
     class.dragging={arranging.is_dragging}
-    class.preview={outlook.is_preview}
+    class.preview={viewing.is_preview}
     viewBox="0 0 {tank_width} {tank_height}"
     role="group"
     aria-label="The tank. Press Enter to place a piece."
@@ -39,17 +39,18 @@ pub view Aquarium() {
     <performance.Camera>
       <scenery.Backdrop sunrise={@light.0}/>
       if @tide != 0 { <pieces.Tide flow={@tide}/> }
-      <Furnishings layout={playback.entry?.layout else arranging.layout}/>
+      // A finished season has no day to show, but its tank can still be arranged.
+      <Furnishings layout={viewing.entry?.layout else arranging.layout}/>
       <performance.Seahorses/>
     </performance.Camera>
     <rect class="night" width={tank_width} height={tank_height} style.opacity={@light.1}/>
-    if playback.entry is none {
+    if not playback.is_watching {
       for piece in arranging.layout.pieces { <Handle piece={piece}/> }
-      if outlook.forecast is some(entry) {
+      if viewing.entry is some(entry) {
         for i, day in entry.days key i {
-          <Forecast day={day} habitat={entry.habitat} is_followed={i == outlook.followed}/>
+          <Forecast day={day} habitat={entry.habitat} is_followed={i == viewing.followed}/>
         }
-        <Tags day={entry.days[outlook.followed]} heads={@heads}/>
+        <Tags day={entry.days[viewing.followed]} heads={@heads}/>
       }
     }
   </svg>
@@ -61,7 +62,7 @@ fn press(event: PointerEvent) {
 
   // A browser also gives the tank a finger that lands just beside it, as the start of a swipe may.
   if not (0.0 <= event.x <= event.width and 0.0 <= event.y <= event.height) { return }
-  if playback.entry is not none { return playback.stop() }
+  if playback.is_watching { return playback.stop() }
   arranging.press(pointer_of(event), slack(event))
 }
 

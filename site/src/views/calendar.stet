@@ -6,6 +6,7 @@ import ../state/arranging
 import ../state/keeper
 import ../state/outlook
 import ../state/playback
+import ../state/viewing
 import ../story
 import ./couple_card { Name }
 import ./lines { Lines }
@@ -20,7 +21,6 @@ pub fn scroll_to_day(number: Int) {
 
 pub view Calendar() {
   live days_gone = keeper.season.entries.size
-  live shown_day = outlook.picked_day else @days_gone
 
   task turn_page {
     restart on @days_gone, keeper.tank
@@ -45,13 +45,13 @@ pub view Calendar() {
           </div>
         }
       </div>
-      <Days shown_day={@shown_day}/>
+      <Days/>
     </div>
-    if outlook.season.entries.get(@shown_day - 1) is some(entry) { <Diary entry={entry}/> }
+    if outlook.season.entries.get(viewing.diary_day - 1) is some(entry) { <Diary entry={entry}/> }
   </section>
 }
 
-view Days(shown_day: Int) {
+view Days() {
   live summaries = outlook.season.entries.map(entry => entry.days.map(marks.summarize))
 
   for index, columns in @summaries key index {
@@ -61,8 +61,8 @@ view Days(shown_day: Int) {
       class.foreseen={number >= outlook.today}
       aria-label="Day {number}"
       aria-current={if number == outlook.today { "date" } else { "false" }}
-      aria-pressed={number == shown_day}
-      on.click={outlook.pick(number)}
+      aria-pressed={number == viewing.diary_day}
+      on.click={viewing.pick(number)}
     >
       <Date number={number}/>
       for i, day in columns key i { <marks.Column day={day}/> }

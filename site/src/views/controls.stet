@@ -4,23 +4,22 @@ import ../rules/season { season_days }
 import ../state/keeper
 import ../state/outlook
 import ../state/playback
+import ../state/viewing
 
 pub view Controls() {
-  live is_watching = playback.entry is not none
   live is_over = keeper.season.is_over()
-  live day = playback.entry?.number else outlook.forecast?.number else outlook.today
 
   <div class="controls">
     <div class="date">
-      if @day > season_days {
+      if viewing.tank_day > season_days {
         <h2>"The season is over"</h2>
       } else {
-        if outlook.is_preview {
-          <h2>"Preview of day {@day}"</h2>
+        if viewing.is_preview {
+          <h2>"Preview of day {viewing.tank_day}"</h2>
         } else {
-          <h2>"Day {@day} " <small>"of {season_days}"</small></h2>
+          <h2>"Day {viewing.tank_day} " <small>"of {season_days}"</small></h2>
         }
-        <p>{describe_tide(keeper.tank.tide(@day))}</p>
+        <p>{describe_tide(keeper.tank.tide(viewing.tank_day))}</p>
       }
     </div>
     <div class="options">
@@ -40,11 +39,11 @@ pub view Controls() {
     <div class="buttons">
       <button
         class="primary watch"
-        disabled={@is_over and not @is_watching}
+        disabled={@is_over and not playback.is_watching}
         on.click={playback.toggle()}
       >
-        <Icon name={if @is_watching { icons.square } else { icons.play }}/>
-        if @is_watching { "Stop watching" } else { "Watch the dawn" }
+        <Icon name={if playback.is_watching { icons.square } else { icons.play }}/>
+        if playback.is_watching { "Stop watching" } else { "Watch the dawn" }
       </button>
       <button disabled={@is_over} on.click={keeper.pass_days(1)}>"Skip a day"</button>
       <button disabled={@is_over} on.click={keeper.pass_days(7)}>"Skip a week"</button>

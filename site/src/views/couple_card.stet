@@ -4,21 +4,18 @@ import ../rules/breeding { hours_a_day }
 import ../rules/couple { Couple }
 import ../rules/dance { Figure }
 import ../rules/seahorse { Seahorse }
-import ../state/outlook
 import ../state/playback
+import ../state/viewing
 import ../story
 import ./lines { Lines }
 
 // The couple that's followed is shown in full. Any others get a line each, and can be chosen.
 pub view CoupleCards() {
-  live shown = if playback.entry is none { outlook.forecast } else { playback.entry }
-  live couples = outlook.season.couples_before(@shown?.number else outlook.today)
-
-  for position, couple in @couples key couple.her.name {
-    is_followed = position == outlook.followed
+  for position, couple in viewing.couples key couple.her.name {
+    is_followed = position == viewing.followed
     <section class="couple" class.followed={is_followed} aria-label={story.names(couple)}>
       <h3>
-        <button class="plain" aria-expanded={is_followed} on.click={outlook.follow(position)}>
+        <button class="plain" aria-expanded={is_followed} on.click={viewing.follow(position)}>
           <Name of={couple.her}/>
           " & "
           <Name of={couple.him}/>
@@ -28,11 +25,11 @@ pub view CoupleCards() {
         <Clocks couple={couple}/>
         <Figures familiarity={couple.familiarity}/>
       }
-      if @shown is some(entry) and entry.days.get(position) is some(day) {
+      if viewing.entry is some(entry) and entry.days.get(position) is some(day) {
         <div class="forecast">
           if is_followed {
             <h4>
-              if playback.entry is none { "Forecast for day" } else { "Day" } " {entry.number}"
+              if playback.is_watching { "Day" } else { "Forecast for day" } " {entry.number}"
             </h4>
             <Lines lines={story.tell(day)}/>
             <p class="reaches">{story.reaches(day)}</p>
@@ -40,7 +37,7 @@ pub view CoupleCards() {
             <Lines lines={[story.meeting(day)] + story.evening(day)}/>
           }
         </div>
-        if is_followed and playback.entry is none { <routes.Legend/> }
+        if is_followed and not playback.is_watching { <routes.Legend/> }
       }
     </section>
   }

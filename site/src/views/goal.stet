@@ -3,6 +3,7 @@ import ../rules/tanks { briefing, goals }
 import ../rules/trouble { Trouble }
 import ../state/keeper
 import ../state/outlook
+import ../state/viewing
 import ../story
 import ./calendar { scroll_to_day }
 
@@ -50,8 +51,8 @@ view Outlook() {
 }
 
 fn look_at(trouble: Trouble) {
-  outlook.pick(trouble.day)
-  outlook.follow(trouble.position)
+  viewing.pick(trouble.day)
+  viewing.follow(trouble.position)
   scroll_to_day(trouble.day)
   Window.scroll_into_view("tank")
 }

@@ -12,11 +12,13 @@ import ../state/arranging
 import ../state/keeper
 import ../state/outlook
 import ../state/playback
+import ../state/viewing
 import ../story
 
-live actors: List<Actor> = match (playback.entry, playback.cue) {
-  (some(entry), some(cue)) => cast.on_cue(entry, cue)
-  else => cast.at_rest(outlook.couples)
+live actors: List<Actor> = if playback.cue is some(cue) and viewing.entry is some(entry) {
+  cast.on_cue(entry, cue)
+} else {
+  cast.at_rest(viewing.couples)
 }
 
 pub view Seahorses() {
@@ -24,7 +26,7 @@ pub view Seahorses() {
   for actor in cast.back_to_front(@actors) {
     <Creature hue={actor.hue} is_male={actor.is_male} fullness={actor.fullness} pose={actor.pose}/>
   }
-  if playback.entry is some(entry) and playback.cue is some(cue) {
+  if playback.cue is some(cue) and viewing.entry is some(entry) {
     <small_fry.Specks specks={specks.on_cue(entry, cue)}/>
   }
 }
@@ -50,34 +52,30 @@ pub view Camera(children: view()) {
 }
 
 fn dancers() -> Vector? {
-  entry = try playback.entry
-  day = try entry.days.get(outlook.followed)
-  is_dancing = day.dance is not none and playback.act is some(:dancing(_) | :passing)
-  if is_dancing { cast.pose_at(entry, outlook.followed, false, :morning).at } else { none }
+  if playback.act is not some(:dancing(_) | :passing) { return none }
+  entry = try viewing.entry
+  day = try entry.days.get(viewing.followed)
+  if day.dance is none { none } else { cast.pose_at(entry, viewing.followed, false, :morning).at }
 }
 
 // This takes the focus when its button goes.
 pub view Caption() {
-  <div class="banner" class.preview={outlook.is_preview} tabindex="-1">
+  <div class="banner" class.preview={viewing.is_preview} tabindex="-1">
     <p class="caption" role="status">{caption()}</p>
-    if outlook.is_preview {
-      <button class="small" on.click={outlook.back_to_today()}>"Back to today"</button>
+    if viewing.is_preview {
+      <button class="small" on.click={viewing.back_to_today()}>"Back to today"</button>
     }
   </div>
 }
 
 fn caption() -> Text {
-  if playback.entry is some(entry) and playback.act is some(act) {
-    return timeline.caption(entry.days.get(outlook.followed) else return "", act)
-  }
-
-  forecast = outlook.forecast else return ""
-  if outlook.is_preview {
-    return "Looking ahead to day {forecast.number}. Today is day {outlook.today}."
-  }
-
-  day = forecast.days.get(outlook.followed) else return ""
-  if keeper.season.entries.is_empty() {
+  entry = viewing.entry else return ""
+  day = entry.days.get(viewing.followed) else return ""
+  if playback.act is some(act) {
+    timeline.caption(day, act)
+  } else if viewing.is_preview {
+    "Looking ahead to day {entry.number}. Today is day {outlook.today}."
+  } else if keeper.season.entries.is_empty() {
     coaching(day)
   } else {
     "Next dawn: {story.meeting(day).text}"

@@ -4,6 +4,7 @@ import ../rules/layout { Kind }
 import ./arranging
 import ./keeper
 import ./playback
+import ./selection
 
 pub type Action = choose(Kind) | turn | remove | cancel | watch | undo | redo
 
@@ -30,7 +31,7 @@ pub fn press(event: KeyEvent) {
     :choose(kind) => arranging.choose_tool(kind)
     :turn => arranging.turn_around()
     :remove => arranging.remove()
-    :cancel => arranging.let_go()
+    :cancel => selection.let_go()
     :watch => if not event.repeat { playback.toggle() }
     :undo => keeper.undo_step()
     :redo => keeper.redo_step()

@@ -1,6 +1,8 @@
 // "Use this layout", in the diary of a played day.
 import test_tabs { BrowserTab, css, open_tab, wait }
-import ../helpers { nudge, open_tank, outlook_of, pieces, play_out, press_at, prospect, save_of, skip_days }
+import ../helpers {
+  nudge, open_tank, outlook_of, pieces, play_out, press_at, prospect, save_of, skip_days,
+}
 import ../rules/layout { Layout }
 import ../rules/samples { almost, arranged, solution }
 

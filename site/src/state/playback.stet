@@ -3,8 +3,8 @@ import ../rules/plan { Plan }
 import ../rules/season { Entry }
 import ../rules/tanks { Tank }
 import ../show/timeline { Act, Cue }
-import ./arranging
 import ./keeper
+import ./selection
 
 const fast_speed = 3.0
 
@@ -48,7 +48,7 @@ pub fn replay(shown: Entry) {
 }
 
 fn begin(shown: Entry) {
-  arranging.let_go()
+  selection.let_go()
   @entry = shown
   @seconds = 0.0
   @source = (keeper.tank, keeper.plan)

@@ -11,7 +11,7 @@ svg {
 
 svg.preview:not(:focus-visible) { outline: 3px dashed var(--gold); outline-offset: -3px }
 svg:focus-visible { outline-offset: -2px }
-.dragging, .dragging .handle { cursor: grabbing }
+.holding, .holding .handle { cursor: grabbing }
 
 .handle { cursor: grab; outline: none }
 .ring { fill: transparent; stroke: #fff; stroke-width: 1.5; stroke-opacity: 0 }

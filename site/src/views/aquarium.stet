@@ -7,9 +7,11 @@ import ../rules/layout { Layout, Piece }
 import ../rules/point { Point, tank_height, tank_width }
 import ../rules/tanks { outflows }
 import ../show/cast
-import ../state/arranging { Pointer }
+import ../state/arranging
+import ../state/holding { Pointer }
 import ../state/keeper
 import ../state/playback
+import ../state/selection
 import ../state/viewing
 import ./performance
 
@@ -22,16 +24,16 @@ pub view Aquarium() {
   // meant. That may be a neighbor's ring, or a button that has only just appeared.
   <svg
     id="tank"
-    class.dragging={arranging.is_dragging}
+    class.holding={holding.is_holding}
     class.preview={viewing.is_preview}
     viewBox="0 0 {tank_width} {tank_height}"
     role="group"
     aria-label="The tank. Press Enter to place a piece."
     tabindex="0"
     on.pointerdown={press(event)}
-    on.pointermove={arranging.drag(pointer_of(event))}
+    on.pointermove={holding.follow(pointer_of(event))}
     on.pointerup={arranging.release(event.id)}
-    on.pointercancel={arranging.let_go()}
+    on.pointercancel={selection.let_go()}
     on.touchend={event.prevent_default()}
     on.keydown.enter={if event.target_is_self { arranging.place_in_open_water() }}
   >
@@ -63,7 +65,7 @@ fn press(event: PointerEvent) {
   // A browser also gives the tank a finger that lands just beside it, as the start of a swipe may.
   if not (0.0 <= event.x <= event.width and 0.0 <= event.y <= event.height) { return }
   if playback.is_watching { return playback.stop() }
-  arranging.press(pointer_of(event), slack(event))
+  arranging.press(pointer_of(event))
 }
 
 fn pointer_of(event: PointerEvent) -> Pointer {
@@ -78,11 +80,6 @@ fn place_of(event: PointerEvent) -> Point {
     x: (event.x * scale).round().to_int_clamped(0, tank_width),
     y: (event.y * scale).round().to_int_clamped(0, tank_height),
   }
-}
-
-// How far a press may miss a piece by, and still take hold of it.
-fn slack(event: PointerEvent) -> Int {
-  if event.touch { 50 } else { 26 }
 }
 
 view Furnishings(layout: Layout) {
@@ -103,12 +100,12 @@ view Handle(piece: Piece) {
   <g
     id="piece-{piece.id}"
     class="handle"
-    class.selected={arranging.selected?.id == piece.id}
+    class.selected={selection.piece?.id == piece.id}
     transform="translate({piece.at.x} {piece.at.y})"
     role="button"
     aria-label={describe(piece)}
     tabindex="0"
-    on.focus={arranging.select(piece.id)}
+    on.focus={selection.select(piece.id)}
     on.keydown={steer(piece, event)}
   >
     <circle class="ring" r="22"/>
@@ -124,7 +121,7 @@ fn describe(piece: Piece) -> Text {
 
 // A key goes to the piece that has the focus, even if Escape has let go of it.
 fn steer(piece: Piece, event: KeyEvent) {
-  arranging.select(piece.id)
+  selection.select(piece.id)
   step = if event.shift { 50 } else { 10 }
   match event.key {
     "ArrowLeft" => arranging.nudge(-step, 0)

@@ -83,6 +83,8 @@ view Date(number: Int) {
 }
 
 view Diary(entry: Entry) {
+  // state/second_press.stet reads data-day, to tell that a button here has come to stand for
+  // another day. Without it, a double-click on "Go back to this morning" would go back twice.
   <div class="diary" data-day={entry.number}>
     <header>
       <h3 id="diary-day" tabindex="-1">"Day {entry.number}"</h3>

@@ -3,6 +3,7 @@ import icons { Icon }
 import ../rules/layout { Kind }
 import ../state/arranging
 import ../state/keeper
+import ../state/selection
 
 pub view Toolbar() {
   <div class="toolbar">
@@ -10,7 +11,7 @@ pub view Toolbar() {
       for kind in Kind.all { <Tool kind={kind}/> }
     </div>
     <div class="group">
-      if arranging.selected is some(piece) {
+      if selection.piece is some(piece) {
         if piece.kind == :current {
           <button class="ghost small" on.click={arranging.turn_around()}>
             <Icon name={icons.arrow_left_right}/>

@@ -1,10 +1,10 @@
 // Placing, moving, turning and removing pieces.
-import widgets/toasts
 import ../rules/layout { Kind, Layout, Piece, nearest_spot }
 import ../rules/nearest_piece { piece_near }
-import ../rules/plan { Refusal, check_free, spare }
+import ../rules/plan { check_free, spare }
 import ./holding { Pointer }
 import ./keeper
+import ./refusals
 import ./selection
 
 // This is the kind of piece that a press on open water places.
@@ -37,7 +37,7 @@ pub fn press(pointer: Pointer) {
     selection.select(piece.id)
     check_free(keeper.season, @layout, piece.id) catch refusal {
       holding.pin(piece, pointer)
-      return explain(refusal)
+      return refusals.explain(refusal)
     }
 
     holding.grasp(piece, pointer)
@@ -46,7 +46,7 @@ pub fn press(pointer: Pointer) {
     selection.select(piece.id)
     holding.bring(piece, pointer)
   } else {
-    explain(:none_left(@tool))
+    refusals.explain(:none_left(@tool))
   }
 }
 
@@ -56,20 +56,6 @@ pub fn release(pointer_id: Int) {
   Window.focus("piece-{released.piece.id}")
 }
 
-// For the keyboard, this places a piece at the first clear spot across the middle of the tank.
-pub fn place_in_open_water() {
-  spots = [500, 580, 420, 660, 340, 740, 260].map(x => nearest_spot(x, 300))
-  spot = spots.first_where(at => @layout.pieces.all(piece => not piece.at.is_within(30, at)))
-  piece = @layout.new_piece(@tool, spot else spots[0])
-  put(piece)
-  Window.focus("piece-{piece.id}")
-}
-
-pub fn nudge(right: Int, down: Int) {
-  piece = selection.piece else return
-  put(Piece { ..piece, at: nearest_spot(piece.at.x + right, piece.at.y + down) })
-}
-
 pub fn turn_around() {
   piece = selection.piece else return
   if piece.kind == :current { put(Piece { ..piece, flows_left: not piece.flows_left }) }
@@ -77,35 +63,15 @@ pub fn turn_around() {
 
 pub fn remove() {
   id = selection.piece?.id else return
-  keeper.revise(plan => plan.remove(keeper.season, id)) catch refusal { return explain(refusal) }
+  keeper.revise(plan => plan.remove(keeper.season, id)) catch refusal {
+    return refusals.explain(refusal)
+  }
+
   selection.let_go()
   Window.focus("tank")
 }
 
-// Like any change to the plan, this ends a show.
-pub fn use_layout(day: Int) {
-  is_done = keeper.revise(plan => plan.use_layout(keeper.season, day)) catch :in_use(name) {
-    return toasts.show(
-      "{name} is sleeping on grass that wasn't there on day {day}, so that layout can't be used now."
-        + " Go back to that morning to get it, which gives up the days since."
-    )
-  }
-
-  if not is_done { return }
-  selection.let_go()
-  toasts.show("The tank is arranged as it was on day {day}.")
-
-  // The button is now disabled, and would drop the focus.
-  Window.focus("diary-day")
-}
-
-fn put(piece: Piece) {
-  keeper.revise(plan => plan.put(keeper.season, piece)) catch refusal { explain(refusal) }
-}
-
-fn explain(refusal: Refusal) {
-  toasts.show(match refusal {
-    :none_left(kind) => "There's no {kind.name} left to place. Move what's in the tank instead."
-    :in_use(name) => "{name} is sleeping on that grass, so it has to stay for now."
-  })
+// Adds a piece, or changes the one that has its id, or else says why not.
+pub fn put(piece: Piece) {
+  keeper.revise(plan => plan.put(keeper.season, piece)) catch refusal { refusals.explain(refusal) }
 }

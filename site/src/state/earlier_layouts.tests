@@ -1,4 +1,3 @@
-// "Use this layout", in the diary of a played day.
 import test_tabs { BrowserTab, css, open_tab, wait }
 import ../helpers {
   nudge, open_tank, outlook_of, pieces, play_out, press_at, prospect, save_of, skip_days,

@@ -10,6 +10,7 @@ import ../show/cast
 import ../state/arranging
 import ../state/holding { Pointer }
 import ../state/keeper
+import ../state/keyboard
 import ../state/playback
 import ../state/selection
 import ../state/viewing
@@ -35,7 +36,7 @@ pub view Aquarium() {
     on.pointerup={arranging.release(event.id)}
     on.pointercancel={selection.let_go()}
     on.touchend={event.prevent_default()}
-    on.keydown.enter={if event.target_is_self { arranging.place_in_open_water() }}
+    on.keydown.enter={if event.target_is_self { keyboard.place_in_open_water() }}
   >
     <scenery.Paints/>
     <performance.Camera>
@@ -106,7 +107,7 @@ view Handle(piece: Piece) {
     aria-label={describe(piece)}
     tabindex="0"
     on.focus={selection.select(piece.id)}
-    on.keydown={steer(piece, event)}
+    on.keydown={keyboard.steer(piece.id, event)}
   >
     <circle class="ring" r="22"/>
     if piece.kind == :grass { <circle class="bud" r="6"/> }
@@ -117,19 +118,4 @@ fn describe(piece: Piece) -> Text {
   flow = if piece.flows_left { " to the left" } else { " to the right" }
   name = "{piece.kind.title}{if piece.kind == :current { flow } else { "" }}"
   "{name}, {piece.at.x / 10} cm across and {piece.at.y / 10} cm down"
-}
-
-// A key goes to the piece that has the focus, even if Escape has let go of it.
-fn steer(piece: Piece, event: KeyEvent) {
-  selection.select(piece.id)
-  step = if event.shift { 50 } else { 10 }
-  match event.key {
-    "ArrowLeft" => arranging.nudge(-step, 0)
-    "ArrowRight" => arranging.nudge(step, 0)
-    "ArrowUp" => arranging.nudge(0, -step)
-    "ArrowDown" => arranging.nudge(0, step)
-    else => return
-  }
-
-  event.prevent_default()
 }

@@ -2,7 +2,7 @@
 import icons { Icon }
 import ../drawing/marks
 import ../rules/season { Entry }
-import ../state/arranging
+import ../state/earlier_layouts
 import ../state/keeper
 import ../state/outlook
 import ../state/playback
@@ -96,7 +96,7 @@ view Diary(entry: Entry) {
         <button
           class="ghost small"
           disabled={keeper.plan.layout.is_arranged_like(entry.layout)}
-          on.click={arranging.use_layout(entry.number)}
+          on.click={earlier_layouts.use_layout(entry.number)}
         >
           <Icon name={icons.copy_icon}/>
           "Use this layout"

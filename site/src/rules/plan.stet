@@ -42,18 +42,25 @@ spec fn is_needed(id: Int, layout: Layout, season: Season) -> Bool {
 pub fn check_free(season: Season, layout: Layout, id: Int) {
   claim fails == is_needed(id, layout, season)
 
-  tuft = layout.find(id) else return
-  if tuft.kind != :grass { return }
-  everyone = season.couples.flat_map(couple => [couple.her, couple.him])
-  sleeper = everyone.first_where(one => one.perch == tuft.at) else return
-  has_coral = everyone.any(one => one.home == tuft.at)
-  has_twin = layout.of_kind(:grass).any(other => other.id != id and other.at == tuft.at)
-  if has_coral or has_twin { return }
+  check_sleepers(season, layout.pieces, layout.pieces.filter(piece => piece.id != id))
+}
 
-  prove has_perch(tuft.at, layout.pieces, season)
-  prove not has_perch(tuft.at, layout.pieces.filter(piece => piece.id != id), season)
-  prove any couple in season.couples { couple.her.perch == tuft.at or couple.him.perch == tuft.at }
-  fail Refusal.in_use(sleeper.name)
+// Refuses a change of pieces that would leave a sleeper in open water, and names the first such.
+fn check_sleepers(season: Season, before: [Piece], after: [Piece]) {
+  claim fails == drops_a_sleeper(before, after, season)
+
+  for couple in season.couples {
+    for one in [couple.her, couple.him] {
+      if can_rest(one.perch, before, season) and not can_rest(one.perch, after, season) {
+        fail Refusal.in_use(one.name)
+      }
+    }
+  }
+}
+
+fn can_rest(place: Point, pieces: [Piece], season: Season) -> Bool {
+  season.couples.any(couple => couple.her.home == place or couple.him.home == place)
+    or pieces.any(piece => piece.kind == :grass and piece.at == place)
 }
 
 // Adds a piece, or changes the one that has its id.
@@ -113,20 +120,8 @@ pub fn Plan.use_layout(edit self, season: Season, day: Int) {
   claim not drops_a_sleeper(old @layout.pieces, @layout.pieces, season)
 
   earlier = @past[day - 1]
-  for couple in season.couples {
-    for one in [couple.her, couple.him] {
-      if can_rest(one.perch, @layout, season) and not can_rest(one.perch, earlier, season) {
-        fail Refusal.in_use(one.name)
-      }
-    }
-  }
-
+  check_sleepers(season, @layout.pieces, earlier.pieces)
   @layout = earlier
-}
-
-fn can_rest(place: Point, layout: Layout, season: Season) -> Bool {
-  season.couples.any(couple => couple.her.home == place or couple.him.home == place)
-    or layout.pieces.any(piece => piece.kind == :grass and piece.at == place)
 }
 
 // Lets `count` days go by, or as many as the season has left.

@@ -31,7 +31,7 @@ pub fn summarize(day: Day) -> Summary {
   Summary {
     meeting: day.meeting(),
     figures: dance.figures(day.dance?.familiarity else 0).size,
-    were_eggs_passed: day.dance?.exchange is some(:eggs_passed(_)),
+    were_eggs_passed: day.passes_eggs(),
     were_eggs_dropped: day.night.were_eggs_dropped,
     is_ripe: cycle.is_ripe(),
     young_born: day.night.birth?.young,

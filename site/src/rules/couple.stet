@@ -32,6 +32,12 @@ pub spec fn Day.eggs_passed(self) -> Int? {
   if @dance?.exchange is some(:eggs_passed(eggs)) { Int(eggs) } else { none }
 }
 
+pub fn Day.passes_eggs(self) -> Bool {
+  claim result == (@eggs_passed() is not none)
+
+  @dance?.exchange is some(:eggs_passed(_))
+}
+
 pub type Meeting = danced | near_miss | apart
 
 pub fn Day.meeting(self) -> Meeting {

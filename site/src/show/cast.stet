@@ -6,7 +6,7 @@ import ../rules/point { Point }
 import ../rules/seahorse { Outing }
 import ../rules/season { Entry }
 import ./choreography { ease }
-import ./timeline { Cue, figures_of, passes_eggs }
+import ./timeline { Cue, figures_of }
 
 pub data Actor { key name: Text, hue: Int, is_male: Bool, fullness: F64, pose: Pose }
 
@@ -107,7 +107,7 @@ fn move(entry: Entry, position: Size, is_male: Bool, cue: Cue) -> Pose {
     :dancing(figure) if figures_of(day).has(figure) =>
       choreography.perform(figure, morning, progress)
     :longing | :dancing(:brightening) => choreography.droop(morning, progress)
-    :passing if passes_eggs(day) => choreography.embrace(morning, progress)
+    :passing if day.passes_eggs() => choreography.embrace(morning, progress)
     :dancing(_) | :passing => morning
     :foraging => choreography.swim(outing.noon, morning, noon, progress)
     :feeding if outing.has_eaten => choreography.snap_at_food(noon, progress)
@@ -131,8 +131,8 @@ fn fullness(day: Day, one: Actor, cue: Cue) -> F64 {
   before = if one.is_male { 0.0 } else { 1.0 }
   match cue.act {
     :waking if one.is_male and day.night.birth is not none => 1.0 - ease(cue.progress)
-    :waking | :seeking | :dancing(_) if passes_eggs(day) => before
-    :passing if passes_eggs(day) => mix(before, one.fullness, ease(cue.progress))
+    :waking | :seeking | :dancing(_) if day.passes_eggs() => before
+    :passing if day.passes_eggs() => mix(before, one.fullness, ease(cue.progress))
     else => one.fullness
   }
 }

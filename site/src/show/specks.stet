@@ -5,7 +5,7 @@ import ../drawing/vector { Vector, scatter }
 import ../rules/season { Entry }
 import ./cast { pose_at }
 import ./choreography { ease, embrace, swell }
-import ./timeline { Cue, figures_of, passes_eggs }
+import ./timeline { Cue, figures_of }
 
 pub type Sort = newborn | egg | sparkle
 pub data Speck { sort: Sort, at: Vector, opacity: F64 }
@@ -28,7 +28,7 @@ pub fn on_cue(entry: Entry, cue: Cue) -> List<Speck> {
       :dancing(figure) if figures_of(day).has(figure) => {
         specks += sparkles(morning, 6 + 3 * Int(figure), cue.progress)
       }
-      :passing if passes_eggs(day) => specks += passing_eggs(morning, cue.progress)
+      :passing if day.passes_eggs() => specks += passing_eggs(morning, cue.progress)
       else => {}
     }
   }

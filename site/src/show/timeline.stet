@@ -14,8 +14,6 @@ pub fn figures_of(day: Day) -> List<Figure> {
   if day.dance is some(danced) { dance.figures(danced.familiarity) } else { [] }
 }
 
-pub fn passes_eggs(day: Day) -> Bool { day.dance?.exchange is some(:eggs_passed(_)) }
-
 // Each act with its length in seconds. The couples share the acts, so the longest dance sets them.
 pub fn acts(entry: Entry) -> List<(Act, F64)> {
   days = entry.days
@@ -29,7 +27,7 @@ pub fn acts(entry: Entry) -> List<(Act, F64)> {
     planned.push((:dancing(figure), 1.4 + 0.7 * F64(figure.minutes)))
   }
 
-  if days.any(day => passes_eggs(day)) { planned.push((:passing, 3.0)) }
+  if days.any(day => day.passes_eggs()) { planned.push((:passing, 3.0)) }
   planned.push((:foraging, travel_time(days.flat_map(day => [day.her.noon, day.him.noon]), 0.6)))
   planned.push((:feeding, 1.5))
   planned.push((:homing, travel_time(days.flat_map(day => [day.her.dusk, day.him.dusk]), 0.6)))

@@ -54,6 +54,15 @@ fn Season.pass_day(edit self, layout: Layout) {
   @entries.push(entry)
 }
 
+// What the next day would bring, with the tank arranged like this.
+fn Season.next_entry(self, layout: Layout) -> Entry {
+  claim result.layout == layout and result.follows(@couples, @tank, @entries.size + 1)
+
+  number = @entries.size + 1
+  habitat = @tank.habitat(layout, number)
+  Entry { number, layout, habitat, days: @couples.map(couple => couple.live_day(habitat)) }
+}
+
 // The outlook: the whole season as it would end, if the tank were left like this from today on.
 pub fn Season.left_alone(self, layout: Layout) -> Season {
   claim result.tank == @tank and result.entries.size == max(@entries.size, 28)
@@ -64,15 +73,6 @@ pub fn Season.left_alone(self, layout: Layout) -> Season {
   while not whole.is_over() { whole.pass_day(layout) }
 
   whole
-}
-
-// What the next day would bring, with the tank arranged like this.
-pub fn Season.next_entry(self, layout: Layout) -> Entry {
-  claim result.layout == layout and result.follows(@couples, @tank, @entries.size + 1)
-
-  number = @entries.size + 1
-  habitat = @tank.habitat(layout, number)
-  Entry { number, layout, habitat, days: @couples.map(couple => couple.live_day(habitat)) }
 }
 
 // The number of the day whose dawn is next.

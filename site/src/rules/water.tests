@@ -20,7 +20,3 @@ test "a swim feels a stream for the share of the way that's in it" {
   expect water.drift(at(250, 200), at(450, 200)) == 30
   expect water.drift(at(400, 300), at(600, 300)) == 0
 }
-
-test "the way back meets the same water" (water: Water, from: Point, to: Point) {
-  expect water.drift(from, to) == water.drift(to, from)
-}

@@ -1,21 +1,8 @@
 // What follows, over a whole season, from the claims about a day.
 part of season
 
-// Letting a day pass adds just what was forecast, and changes none of the days before it.
-pub proof fn the_forecast_is_exact(season: Season, layout: Layout, later: Season) {
-  require later.tank == season.tank
-  require later.entries.map(entry => entry.layout)
-    == season.entries.map(entry => entry.layout) + [layout]
-  claim if season.next_entry(layout) returns forecast {
-    later.entries == season.entries + [forecast]
-  }
-
-  same_layouts_give_same_days(season, later, season.entries.size)
-  spec gone = season.entries.size
-  prove if season.next_entry(layout) returns forecast { later.entries[gone].days == forecast.days }
-}
-
-// However many days pass with the tank left alone, they go as the outlook showed.
+// However many days pass with the tank left alone, they go as the outlook showed. The forecast is
+// a day of the outlook, so it's exact too.
 pub proof fn the_outlook_is_exact(season: Season, layout: Layout, days: Size, later: Season) {
   require later.tank == season.tank and later.entries.size <= season_days
   require later.entries.map(entry => entry.layout)

@@ -1,4 +1,5 @@
 @import "stet/look";
+@import "./window_sizes.css";
 
 @palette { color: #f2a65a; gray: cool }
 

@@ -17,7 +17,7 @@ hgroup p { margin: 0; color: var(--mist); font-size: 0.9rem }
   gap: 8px;
 }
 
-@media (min-width: 1100px) {
+@variant sidebar-beside {
   .room {
     grid-template-columns: minmax(0, 1fr) 320px;
     grid-template-rows: auto 1fr;
@@ -26,19 +26,19 @@ hgroup p { margin: 0; color: var(--mist); font-size: 0.9rem }
   .sidebar { grid-area: 1 / 2 / span 2 }
 }
 
-@media (width < 1100px) {
+@variant sidebar-below {
   hgroup { flex: 1 }
   header :global([role="tablist"]) { order: 1; flex-basis: 100%; min-width: 0; overflow-x: auto }
 }
 
-@media (max-width: 600px) {
+@variant narrow {
   header :global([role="tablist"]) { justify-content: space-between; gap: 8px }
   header :global([role="tab"]) { font-size: 0.88rem }
 }
 
 /* On a phone that's on its side, the tank is no taller than the window, less the tools and a line
-   of words. The controls go beside it, where a swipe scrolls. Each part has rules for this too. */
-@media (min-width: 560px) and (height <= 500px) {
+   of words. The controls go beside it, where a swipe scrolls. */
+@variant sideways {
   .stage {
     display: grid;
     grid-template:

@@ -36,8 +36,8 @@
 
 .meeting { fill: none; stroke: var(--gold); stroke-width: 2.5 }
 
-/* The tank is drawn small on a phone, so its lines have to be thicker. */
-@media (max-width: 600px), (max-height: 400px) {
+/* Lines shrink with the tank, so a small one needs them thicker. */
+@variant small-tank {
   .route { stroke-width: 6; stroke-dasharray: 0 14 }
   .reach { stroke-width: 3 }
   .to-food, .to-home { stroke-width: 4 }

@@ -18,7 +18,7 @@
 @keyframes shimmer { to { opacity: 0.25 } }
 @keyframes ripple { to { transform: translateX(200px) } }
 
-@media (max-width: 600px) {
+@variant narrow {
   .home text { font-size: 24px }
   .home .rock { scale: 1.35 }
 }

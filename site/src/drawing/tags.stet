@@ -8,8 +8,10 @@ const tag_height = 26.0
 // A square of this size holds a head, however it's tilted.
 const head_size = 64.0
 
-// The tank is drawn small on a phone, so its words have to be larger.
-const phone_scale = 1.9
+// Words shrink with the tank, so a small one needs them larger. Tags are placed by their size, so a
+// style sheet can't do that, and this query repeats small-tank in site/window_sizes.css.
+const small_tank = "(max-width: 600px), (max-height: 400px)"
+const small_tank_scale = 1.9
 
 data Tag { key text: Text, at: Vector, is_good: Bool = false }
 
@@ -20,8 +22,7 @@ pub view Tags(day: Day, heads: [Vector]) {
 
   task fit_window {
     loop {
-      is_phone = Window.matches_media("(max-width: 600px), (max-height: 400px)")
-      @scale = if is_phone { phone_scale } else { 1.0 }
+      @scale = if Window.matches_media(small_tank) { small_tank_scale } else { 1.0 }
       await Window.wait_for(["resize"])
     }
   }

@@ -14,9 +14,9 @@ test "a tag stays where it's wanted, or else moves just clear of a head" {
 test "wherever six heads are, three long tags fit the tank and cover nothing" (
   heads: [Point; 6],
   wanted: [Point; 3],
-  is_phone: Bool,
+  is_tank_small: Bool,
 ) {
-  scale = if is_phone { phone_scale } else { 1.0 }
+  scale = if is_tank_small { small_tank_scale } else { 1.0 }
   tags = wanted.map(at => tag_at(F64(at.x), F64(at.y)))
   placed = spread(tags, heads.map(head => Vector.of(head)), scale)
   (half_width, half_height) = (scale * tags[0].width() / 2.0, scale * 13.0)
@@ -37,6 +37,12 @@ test "wherever six heads are, three long tags fit the tank and cover nothing" (
 
 test "with no room left, a tag covers another, and still no head" {
   heads = [80.0, 190.0, 300.0].flat_map(y => [Vector { x: 300.0, y }, Vector { x: 700.0, y }])
-  placed = spread(List.filled(3, tag_at(500.0, 400.0)), heads, phone_scale)
+  placed = spread(List.filled(3, tag_at(500.0, 400.0)), heads, small_tank_scale)
   expect placed[0].at.y == 400.0 and placed[1].at.y > 450.0 and placed[2].at.y == 400.0
+}
+
+const window_sizes: Str = embed "../../window_sizes.css"
+
+test "tags are larger in just the windows where the forecast's lines are thicker" {
+  expect window_sizes.contains("@custom-variant small-tank \{\n  @media {small_tank} \{")
 }

@@ -6,8 +6,8 @@ svg {
   user-select: none;
 }
 
-@media (min-width: 760px) and (height > 500px) { svg { border-radius: 14px 14px 0 0 } }
-@media (min-width: 560px) and (height <= 500px) { svg { grid-area: tank } }
+@variant roomy { svg { border-radius: 14px 14px 0 0 } }
+@variant sideways { svg { grid-area: tank } }
 
 svg.preview:not(:focus-visible) { outline: 3px dashed var(--gold); outline-offset: -3px }
 svg:focus-visible { outline-offset: -2px }

@@ -90,4 +90,4 @@ h4 { margin: 0; color: var(--mist); font: 600 0.85rem var(--font-sans) }
 /* A drag rewrites these. If that shortened the page, the tank would scroll under the pointer. */
 .entries.changing { min-height: 10.5em }
 
-@media (max-width: 600px) { h3 { flex-basis: 100% } .diary button { padding-inline: 4px } }
+@variant narrow { h3 { flex-basis: 100% } .diary button { padding-inline: 4px } }

@@ -14,14 +14,14 @@ button:not(.primary, .ghost) { border: 1px solid #35566f }
 /* Its width is fixed, so that the row stays still when its words change. */
 .watch { min-width: 11em }
 
-@media (max-width: 600px) {
+@variant narrow {
   .buttons, .watch { flex-basis: 100% }
   button:not(.icon) { flex-grow: 1 }
   .options { margin: 0 }
 }
 
 /* On a phone that's on its side, they're in a column beside the tank. */
-@media (min-width: 560px) and (height <= 500px) {
+@variant sideways {
   .controls {
     grid-area: controls;
     display: grid;

@@ -11,7 +11,7 @@
 h2 { font-size: 1.7rem }
 .summary, .losses { margin-bottom: 6px; color: var(--mist) }
 
-@media (min-width: 760px) and (height > 500px) {
+@variant roomy {
   .ending {
     position: absolute;
     top: 16%;
@@ -23,4 +23,4 @@ h2 { font-size: 1.7rem }
   }
 }
 
-@media (min-width: 560px) and (height <= 500px) { .ending { grid-area: words } }
+@variant sideways { .ending { grid-area: words } }

@@ -13,7 +13,7 @@
 .preview .caption { color: var(--gold); text-wrap: balance }
 .preview button { flex: none; border: 1px solid var(--gold); pointer-events: auto }
 
-@media (min-width: 760px) and (height > 500px) {
+@variant roomy {
   .banner { position: absolute; inset: 50px 0 auto; min-height: 0; pointer-events: none }
   .preview { padding-top: 4px }
 
@@ -23,7 +23,7 @@
   }
 }
 
-@media (min-width: 560px) and (height <= 500px) { .banner { grid-area: words; align-self: start } }
+@variant sideways { .banner { grid-area: words; align-self: start } }
 
 @media (prefers-reduced-motion: no-preference) {
   .camera { transform: var(--view); transition: transform 1.1s ease-in-out }

@@ -1,6 +1,8 @@
 // A double-click on a button does only what that button says.
 import test_tabs { BrowserTab, css, wait }
-import ../helpers { Device, date, load, nudge, open_on, pieces, press_at, press_spot, prospect, save_of }
+import ../helpers {
+  Device, date, load, nudge, open_on, pieces, press_at, press_spot, prospect, save_of,
+}
 import ../rules/samples { almost, solution }
 import ../rules/tanks { Tank }
 

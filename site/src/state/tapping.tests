@@ -1,7 +1,9 @@
 // A tap on a piece selects that piece, and changes nothing in the tank.
 import random
 import test_tabs { BrowserTab, css }
-import ../helpers { Device, millimeters_a_pixel, open_on, pieces, point, press_at, press_spot, prospect, save_of }
+import ../helpers {
+  Device, millimeters_a_pixel, open_on, pieces, point, press_at, press_spot, prospect, save_of,
+}
 import ../rules/layout { Kind, Layout }
 import ../rules/point as place { Point }
 import ../rules/samples { arranged, solution }

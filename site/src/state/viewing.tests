@@ -1,5 +1,7 @@
 import test_tabs { BrowserTab, css, open_tab, wait }
-import ../helpers { date, nudge, open_tank, outlook_of, pieces, places, point, prospect, save_of, tide }
+import ../helpers {
+  date, nudge, open_tank, outlook_of, pieces, places, point, prospect, save_of, tide,
+}
 import ../rules/samples { almost, solution }
 
 with test_tabs

@@ -1,5 +1,7 @@
 import test_tabs { css, open_tab }
-import ../helpers { open_on, open_tank, pieces, play_out, press_at, prospect, skip_days, skip_weeks }
+import ../helpers {
+  open_on, open_tank, pieces, play_out, press_at, prospect, skip_days, skip_weeks,
+}
 import ../rules/layout { Layout }
 import ../rules/samples { almost, solution }
 
